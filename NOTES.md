@@ -1,0 +1,26 @@
+# Notes
+
+## Open questions about the spec
+- **Is a held note struck again?** Here it isn't. A hold makes the note before it a beat longer, so
+  that it's one sound and one stitch.
+- **Who is a neighbour, and what is a sleeper's note?** Neighbours are the snakes typed just above
+  and just below, however deep they lie. A sleeper's note is its head's, in any octave.
+- **Must a snake finish its tune before the closing chord?** Tunes of different lengths can't all
+  end at once, so the chord cuts the last repeat short. Every other repeat is whole.
+- **Which stitches are "along a back"?** Those of the bright stripe down the middle. The satin on
+  the flanks and the coiled tail only fill out the body.
+
+## Rules that must always hold
+1. My tune keeps its shape at every speed. Each stage plays the same steps in the same rhythm, twice
+   as fast as the stage before and an octave higher.
+2. A snake wakes when the thaw reaches it, or earlier if a neighbour strikes its note, and for no
+   other reason.
+3. All the snakes reach the sun together, fully warm, on the closing chord. None falls silent on
+   the way.
+4. Every stitch along a back is one note that I can hear, placed by its time and pitch, and every
+   note has its stitch.
+5. The music swells, and never clips.
+6. A mistake in my den is pointed out by line and column, and nothing is written. My den is never
+   overwritten.
+
+## Other rules that a user would notice
