@@ -1,0 +1,91 @@
+// Reads a den, which has a line of text for each snake.
+import ./scale { Letter, steps_per_octave }
+
+// A pitch as a snake first sings it, which leaves the organ room for a climb of four octaves.
+pub type ColdPitch = Int where 0 <= it <= 5 * steps_per_octave
+pub type Beats = Int where it >= 1
+
+pub data Tone { pitch: ColdPitch, beats: Beats = 1 }
+pub type Tune = List<Tone> where it.size > 0
+
+pub data Snake {
+  line: Int,
+  depth: Size,
+  spelling: Text,  // The head and the marks, as they were typed.
+  tune: Tune,
+}
+
+// The snakes in the order of their lines, so that neighbours are next to each other.
+pub type Den = List<Snake> where it.size > 0
+
+pub table Slip | advice: LogLine {
+  bad_head     | "a snake begins with a head: @, or one of C D E G A c d e g a"
+  bad_mark     | "a scale is / to rise, \\ to fall or - to hold"
+  too_low      | "the tune falls below the organ's lowest pipe"
+  too_high     | "once it's warm, the tune would rise above the organ's highest pipe"
+}
+
+pub type Mistake = no_snakes | at(line: Int, column: Int, slip: Slip)
+
+pub Mistake is Shown {
+  fn text(self) -> LogLine {
+    match self {
+      :no_snakes => "the den has no snakes: try a line such as @//-\\"
+      :at(line, column, slip) => "line {line}, column {column}: {slip.advice}"
+    }
+  }
+}
+
+const tab_depth = 4
+
+pub fn Snake.head(self) -> ColdPitch { @tune[0].pitch }
+
+pub fn Snake.beats(self) -> Int { @tune.sum(tone => tone.beats) }
+
+fn head_pitch(head: Char) -> ColdPitch? {
+  if head == '@' { return Letter.c.in_octave(2) }
+  letter = try Letter.from_name("{head.lower_ascii()}")
+  letter.in_octave(if head is 'A'..='Z' { 1 } else { 2 })
+}
+
+// `indent` is how many characters come before the head, which is the first of `marks`.
+fn parse_tune(marks: [Char], line: Int, indent: Size) -> Tune {
+  require marks.size > 0
+
+  head = head_pitch(marks[0]) else fail Mistake.at(line, indent + 1, :bad_head)
+  var finished = List<Tone>(), tone = Tone { pitch: head }
+  for at in 1..marks.size {
+    column = indent + at + 1
+    pitch = match marks[at] {
+      '/' => ColdPitch.of(tone.pitch + 1) else fail Mistake.at(line, column, :too_high)
+      '\\' => ColdPitch.of(tone.pitch - 1) else fail Mistake.at(line, column, :too_low)
+      '-' => {
+        tone.beats += 1
+        continue
+      }
+      else => fail Mistake.at(line, column, :bad_mark)
+    }
+
+    finished.push(tone)
+    tone = Tone { pitch }
+  }
+
+  finished + [tone]
+}
+
+pub fn parse(text: Str) -> Den {
+  var snakes = List<Snake>()
+  for index, whole_line in text.trim_prefix("\u{feff}").lines() {
+    (written, _) = whole_line.cut('#')
+    spelling = written.trim()
+    if spelling.is_empty() { continue }
+
+    line = index + 1
+    indent = written.size - written.trim_start().size
+    depth = written.bytes[..indent].sum(blank => if blank == '\t' { tab_depth } else { 1 })
+    tune = parse_tune(spelling.char_list(), line, indent)
+    snakes.push(Snake { line, depth, spelling, tune })
+  }
+
+  Den.of(snakes) else fail Mistake.no_snakes
+}

@@ -1,0 +1,46 @@
+fn tones(text: Str) -> List<(Int, Int)> {
+  parse(text)[0].tune.map(tone => (Int(tone.pitch), Int(tone.beats)))
+}
+
+test "scales rise, fall and hold" {
+  expect tones(`@-//--\`) == [(10, 2), (11, 1), (12, 3), (11, 1)]
+  expect parse(`@-//--\`)[0].beats() == 7
+}
+
+test "a head names the first note, and capitals are an octave lower" {
+  heads = parse("C\nD\nE\nG\nA\nc\nd\ne\ng\na\n@").map(snake => Int(snake.head()))
+  expect heads == [5, 6, 7, 8, 9, 10, 11, 12, 13, 14, 10]
+}
+
+test "indenting buries a snake" {
+  expect parse("@\n   @\n\t @").map(snake => Int(snake.depth)) == [0, 3, 5]
+}
+
+test "comments, blank lines and what editors add aren't snakes" {
+  snakes = parse("\u{feff}# spring\r\n\r\n  g/  # a short one\r\n \t\n")
+  expect snakes.size == 1
+  expect snakes[0] is Snake { line: 3, depth: 2, spelling: "g/", .. }
+}
+
+test "a mistake has a line and a column" {
+  expect parse("@/\n  //") fails Mistake.at(2, 3, :bad_head)
+  expect parse("F/") fails Mistake.at(1, 1, :bad_head)
+  expect parse(" @/é") fails Mistake.at(1, 4, :bad_mark)
+  expect parse("@/ /") fails Mistake.at(1, 3, :bad_mark)
+  expect parse(each("", " \n", "# @//")) fails Mistake.no_snakes
+}
+
+test "a tune may reach the ends of the organ, but not pass them" {
+  expect tones("@" + `\`.repeat(10)).last() == (0, 1)
+  expect tones("@" + "/".repeat(15)).last() == (25, 1)
+  expect parse("@" + `\`.repeat(11)) fails Mistake.at(1, 12, :too_low)
+  expect parse("@" + "/".repeat(16)) fails Mistake.at(1, 17, :too_high)
+}
+
+test "any text is refused, or has a beat for each character of a snake" (
+  before: Text,
+  after: Text,
+) {
+  snakes = parse("{before}@/-{after}") catch _ { return }
+  for snake in snakes { expect snake.beats() == snake.spelling.size }
+}
