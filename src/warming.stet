@@ -1,0 +1,94 @@
+// What one snake sings, from its waking to the end of the closing chord. Time is counted in ticks,
+// and a tick is one beat of the warmest snake.
+import ./den { ColdPitch, Snake, Tone, Tune }
+import ./scale { Letter, Pitch, steps_per_octave }
+
+pub table Stage | beat_ticks: Int | octaves_up: Int {
+  frozen        | 16              | 0
+  stirring      | 8               | 1
+  crawling      | 4               | 2
+  gliding       | 2               | 3
+  basking       | 1               | 4
+}
+
+// Each stage is twice as fast as the one before, and an octave higher.
+claim every colder: Stage, warmer: Stage {
+  if Int(warmer) == Int(colder) + 1 {
+    2 * warmer.beat_ticks == colder.beat_ticks and warmer.octaves_up == colder.octaves_up + 1
+  }
+}
+
+pub const slow_beat = Stage.frozen.beat_ticks
+pub const chord_ticks = 2 * slow_beat
+
+pub data Note { start: Int, end: Int, pitch: Pitch, stage: Stage }
+
+// A round is one playing of the tune. The three middle stages last equally long.
+table stage_in(round: Size) -> Stage {
+  0     => :frozen
+  1     => :stirring
+  2..=3 => :crawling
+  4..=7 => :gliding
+  else  => :basking
+}
+
+// A snake begins frozen, and never cools or skips a stage.
+claim stage_in(0) == :frozen
+
+claim every round: Size {
+  if round > 0 { 0 <= Int(stage_in(round)) - Int(stage_in(round - 1)) <= 1 }
+}
+
+// Even the last snake to warm has four rounds of basking.
+const rounds_to_sun = 12
+
+pub fn ticks_to_sun(snake: Snake) -> Int {
+  var ticks = 0
+  for round in 0..rounds_to_sun { ticks += snake.beats() * stage_in(round).beat_ticks }
+  ticks
+}
+
+// Whether `note` is `tone` at the note's own stage, and whole unless `close` cuts it short.
+pub spec fn is_sung_from(note: Note, tone: Tone, close: Int) -> Bool {
+  note.pitch == tone.pitch + 5 * note.stage.octaves_up
+    and note.end == min(note.start + tone.beats * note.stage.beat_ticks, close)
+}
+
+pub spec fn is_unbroken(notes: [Note]) -> Bool {
+  (every note in notes { note.start < note.end })
+    and every i in 1..notes.size { notes[i].start == notes[i - 1].end }
+}
+
+// Repeats the tune from `wakes` until `close`, and then holds `chord_pitch`.
+pub fn sing(tune: Tune, wakes: Int, close: Int, chord_pitch: Pitch) -> List<Note> {
+  require wakes <= close
+  claim result.size > 0 and result[0].start == wakes and is_unbroken(result)
+  claim every i in 0..result.size - 1 {
+    result[i].stage == stage_in(i / tune.size)
+      and is_sung_from(result[i], tune[i % tune.size], close)
+  }
+
+  claim result.last() is some(last)
+    and last.start == close
+    and last.end == close + chord_ticks
+    and last.pitch == chord_pitch
+
+  var notes = List<Note>(), start = wakes
+  while start < close {
+    tone = tune[notes.size % tune.size]
+    stage = stage_in(notes.size / tune.size)
+    end = min(start + tone.beats * stage.beat_ticks, close)
+    notes.push(Note { start, end, pitch: tone.pitch + steps_per_octave * stage.octaves_up, stage })
+    start = end
+  }
+
+  notes + [Note { start: close, end: close + chord_ticks, pitch: chord_pitch, stage: :basking }]
+}
+
+// Returns the pitch with this letter that's nearest to a basking snake's head.
+pub fn landing(head: ColdPitch, letter: Letter) -> Pitch {
+  claim scale.letter(result) == letter
+
+  warm_head = head + steps_per_octave * Stage.basking.octaves_up
+  letter.in_octave((warm_head - Int(letter) + steps_per_octave / 2) / steps_per_octave)
+}
