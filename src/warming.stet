@@ -24,7 +24,7 @@ pub const chord_ticks = 2 * slow_beat
 pub data Note { start: Int, end: Int, pitch: Pitch, stage: Stage }
 
 // A round is one playing of the tune. The three middle stages last equally long.
-table stage_in(round: Size) -> Stage {
+table stage_in(round: Int) -> Stage {
   0     => :frozen
   1     => :stirring
   2..=3 => :crawling
@@ -49,29 +49,30 @@ pub fn ticks_to_sun(snake: Snake) -> Int {
 }
 
 // Whether `note` is `tone` at the note's own stage, and whole unless `close` cuts it short.
-pub spec fn is_sung_from(note: Note, tone: Tone, close: Int) -> Bool {
+spec fn is_sung_from(note: Note, tone: Tone, close: Int) -> Bool {
   note.pitch == tone.pitch + 5 * note.stage.octaves_up
     and note.end == min(note.start + tone.beats * note.stage.beat_ticks, close)
 }
 
-pub spec fn is_unbroken(notes: [Note]) -> Bool {
-  (every note in notes { note.start < note.end })
-    and every i in 1..notes.size { notes[i].start == notes[i - 1].end }
+// Whether `notes` repeat `tune` from `wakes` with no gap, and end with one that's struck at
+// `close`.
+pub spec fn is_song(notes: [Note], tune: Tune, wakes: Int, close: Int) -> Bool {
+  last = notes.size - 1
+  last >= 0
+    and notes[0].start == wakes
+    and notes[last].start == close
+    and notes[last].end == close + chord_ticks
+    and every i in 0..last {
+      notes[i].start < notes[i].end
+        and notes[i].end == notes[i + 1].start
+        and notes[i].stage == stage_in(i / tune.size)
+        and is_sung_from(notes[i], tune[i % tune.size], close)
+    }
 }
 
-// Repeats the tune from `wakes` until `close`, and then holds `chord_pitch`.
 pub fn sing(tune: Tune, wakes: Int, close: Int, chord_pitch: Pitch) -> List<Note> {
   require wakes <= close
-  claim result.size > 0 and result[0].start == wakes and is_unbroken(result)
-  claim every i in 0..result.size - 1 {
-    result[i].stage == stage_in(i / tune.size)
-      and is_sung_from(result[i], tune[i % tune.size], close)
-  }
-
-  claim result.last() is some(last)
-    and last.start == close
-    and last.end == close + chord_ticks
-    and last.pitch == chord_pitch
+  claim is_song(result, tune, wakes, close) and result[result.size - 1].pitch == chord_pitch
 
   var notes = List<Note>(), start = wakes
   while start < close {

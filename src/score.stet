@@ -1,0 +1,48 @@
+// The whole canon. The sound and the sampler are both made from this one list of notes.
+import ./den { Den, Snake }
+import ./scale { Letter }
+import ./waking { Waking }
+import ./warming { Note, chord_ticks, slow_beat }
+
+// A voice's last note is its part in the closing chord.
+pub data Voice { snake: Snake, waking: Waking, notes: List<Note> }
+
+pub type Score {
+  pub readonly voices: List<Voice>,
+  pub readonly close: Int,  // The tick at which the closing chord is struck.
+}
+  // Every snake sings its tune from its waking, and they all strike the closing chord together.
+  claim every voice in @voices {
+    warming.is_song(voice.notes, voice.snake.tune, voice.waking.tick, @close)
+      and scale.letter(voice.notes[voice.notes.size - 1].pitch) is :c | :e | :g
+  }
+
+// The snakes take these in turn, so that any three make a whole chord.
+const chord: [Letter] = [:c, :g, :e]
+
+pub fn compose(snakes: Den) -> Score {
+  claim result.voices.size == snakes.size
+  claim every i in 0..snakes.size { result.voices[i].snake == snakes[i] }
+
+  wakings = waking.wake(snakes)
+  var close = 0
+  for i, snake in snakes {
+    close = max(close, (wakings[i].tick + warming.ticks_to_sun(snake)).round_up(slow_beat))
+  }
+
+  var voices = List<Voice>()
+  for i, snake in snakes {
+    chord_pitch = warming.landing(snake.head(), chord[i % chord.size])
+    notes = warming.sing(snake.tune, wakings[i].tick, close, chord_pitch)
+    voices.push(Voice { snake, waking: wakings[i], notes })
+  }
+
+  Score { voices, close }
+}
+
+pub fn Score.end(self) -> Int { @close + chord_ticks }
+
+pub fn Voice.note_at(self, tick: Int) -> Note? {
+  note = try @notes.get(@notes.partition_point(each => each.end <= tick))
+  if note.start <= tick { note } else { none }
+}

@@ -1,0 +1,76 @@
+import ./scribbles { Scribble, Scribbles }
+
+// A snake in a slow model of the spec, which lives through the spring a tick at a time.
+data Acting {
+  next_beat: Int,  // While it sleeps, this is when it's due to wake.
+  beats_sung: Int = 0,
+  pitch: Int = 0,
+  struck: List<(Int, Int)> = [],
+}
+
+// Returns the tick and the pitch of each note that each snake strikes before `close`.
+fn act_out(lines: [Scribble], close: Int) -> List<List<(Int, Int)>> {
+  surface = lines.map(line => Int(line.depth)).sorted()[0]
+  var actors = lines.map(line => Acting { next_beat: 16 * (line.depth - surface) })
+  for tick in 0..close {
+    for i, line in lines {
+      if actors[i].next_beat != tick { continue }
+      pitch = actors[i].sing_beat(line) else continue
+      actors[i].struck.push((tick, pitch))
+      for j in [i - 1, i + 1] {
+        if 0 <= j < lines.size and actors[j].beats_sung == 0 and lines[j].head % 5 == pitch % 5 {
+          actors[j].next_beat = min(actors[j].next_beat, tick + 16)
+        }
+      }
+    }
+  }
+
+  actors.map(actor => actor.struck)
+}
+
+// Returns the pitch that's struck, or none for a hold.
+fn Acting.sing_beat(edit self, line: Scribble) -> Int? {
+  rounds = @beats_sung / (line.marks.size + 1)
+  place = @beats_sung % (line.marks.size + 1)
+  warmth = [1, 2, 4, 8].count(needed => rounds >= needed)
+  @beats_sung += 1
+  @next_beat += 16 >> warmth
+  if place == 0 {
+    @pitch = 5 + line.head
+  } else {
+    match line.marks[place - 1] {
+      :rise => @pitch += 1
+      :fall => @pitch -= 1
+      :hold => return none
+    }
+  }
+
+  @pitch + 5 * warmth
+}
+
+test "the score is what happens when the spring is acted out" (lines: Scribbles) {
+  score = compose(den.parse(scribbles.typed(lines)))
+  for i, struck in act_out(lines, score.close) {
+    notes = score.voices[i].notes
+    expect notes[..notes.size - 1].map(note => (note.start, Int(note.pitch))) == struck
+  }
+}
+
+test "every snake basks for four whole rounds before the chord" (lines: Scribbles) {
+  score = compose(den.parse(scribbles.typed(lines)))
+  for voice in score.voices {
+    expect voice.note_at(score.close - 4 * voice.snake.spelling.size)?.stage == :basking
+  }
+}
+
+test "three snakes make a whole chord, even if they're all alike" {
+  score = compose(den.parse("d\nd\nd"))
+  expect score.voices.filter_map(voice => voice.note_at(score.close)?.pitch) == [30, 33, 32]
+}
+
+test "a voice is silent before it wakes and after the chord" {
+  score = compose(den.parse("c\n d"))
+  voice = score.voices[1]
+  expect voice.note_at(15) is none and voice.note_at(16)?.pitch == 11
+  expect voice.note_at(score.end() - 1) is not none and voice.note_at(score.end()) is none
+}
