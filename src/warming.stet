@@ -18,6 +18,7 @@ claim every colder: Stage, warmer: Stage {
   }
 }
 
+pub const tick_ms = 160
 pub const slow_beat = Stage.frozen.beat_ticks
 pub const chord_ticks = 2 * slow_beat
 
