@@ -3,6 +3,7 @@ import io
 import ./den
 import ./score
 import ./story
+import ./wav
 
 const example: Str = embed "../examples/narcisse.den"
 
@@ -13,6 +14,7 @@ const example: Str = embed "../examples/narcisse.den"
 // bury it deeper.
 data Options {
   den: cli.FileOrDash?,  // a file, or - for standard input; leave it out to hear an example
+  wav: cli.File?,        // where to write the sound, in place of snakes.wav
 }
 
 Options is cli.Cli { den as "DEN" }
@@ -24,10 +26,35 @@ fn read_den(source: cli.FileOrDash?) -> Text {
   io.reader_or_stdin(named.path()).read_all().utf8_lossy()
 }
 
+fn refuse_overwriting(source: cli.FileOrDash?, output: Path) {
+  if source?.path() is some(path) and io.is_same_file(path, output) {
+    fail cli.invalid("snakes", "{output} is the den itself")
+  }
+}
+
+fn run() {
+  options = cli.read<Options>("snakes")
+  snakes = den.parse(read_den(options.den))
+  canon = score.compose(snakes, max_ticks: wav.longest_score_ticks)
+  wav_path: Path = options.wav?.path() else "snakes.wav"
+  refuse_overwriting(options.den, wav_path)
+
+  io.save_with(wav_path, add => wav.record(canon, add))
+  Console.print(story.tell(canon))
+}
+
 fn main() -> u8 {
-  options = cli.read<Options>("snakes") catch e { return cli.report(e) }
-  text = read_den(options.den) catch e { return io.report(2, "snakes: {e}") }
-  snakes = den.parse(text) catch e { return io.report(1, "snakes: {e}") }
-  Console.print(story.tell(score.compose(snakes)))
+  run() catch failure {
+    return match failure {
+      cli.Error(e) => cli.report(e)
+      io.Error(e) => io.report(2, "snakes: {e}")
+      den.Mistake(e) => io.report(1, "snakes: {e}")
+      score.TooLong(e) => io.report(
+        1,
+        "snakes: this spring would last {e.minutes()} minutes, which is more than a WAV can hold",
+      )
+    }
+  }
+
   0
 }

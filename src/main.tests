@@ -1,5 +1,5 @@
 // These tests run the real main on a simulated machine.
-import server/scenarios { CommandResult, run_command }
+import server/scenarios { CommandResult, read_file, read_file_bytes, run_command }
 
 fn with_tool(scene: fn()) {
   scenarios.run(main, autostart: false, files: [("pair.den", "    c\nC\n")], scene)
@@ -25,12 +25,14 @@ test "the example begins with one snake, and has both kinds of waking" {
   expect voices.count(voice => voice.waking.cause is :thaw) == 3
 }
 
-test "a mistake in the den is pointed out" with scenarios {
+test "a mistake in the den is pointed out, and nothing is written" with scenarios {
   with_tool(() => {
     expect run_command("-", input: "@/\n @/x\n") == CommandResult {
       exit_code: 1,
       stderr: "snakes: line 2, column 4: a scale is / to rise, \\ to fall or - to hold\n",
     }
+
+    expect read_file_bytes("snakes.wav") is none
   })
 }
 
@@ -38,5 +40,22 @@ test "a den that can't be read is reported" with scenarios {
   with_tool(() => {
     expect run_command("x")
       == CommandResult { exit_code: 2, stderr: "snakes: \"x\": no such file or folder\n" }
+  })
+}
+
+test "the den is never overwritten" with scenarios {
+  with_tool(() => {
+    result = run_command("pair.den --wav ./pair.den")
+    expect result.exit_code == 2 and result.stderr.contains("is the den itself")
+    expect read_file("pair.den") == "    c\nC\n"
+  })
+}
+
+test "a spring that no WAV could hold is refused" with scenarios {
+  with_tool(() => {
+    expect run_command("-", input: "c\n{" ".repeat(10_000)}d") == CommandResult {
+      exit_code: 1,
+      stderr: "snakes: this spring would last 426 minutes, which is more than a WAV can hold\n",
+    }
   })
 }

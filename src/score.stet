@@ -20,15 +20,26 @@ pub type Score {
 // The snakes take these in turn, so that any three make a whole chord.
 const chord: [Letter] = [:c, :g, :e]
 
-pub fn compose(snakes: Den) -> Score {
-  claim result.voices.size == snakes.size
-  claim every i in 0..snakes.size { result.voices[i].snake == snakes[i] }
+pub data TooLong { ticks: Int }
+
+pub fn TooLong.minutes(self) -> Int { @ticks * warming.tick_ms / 60_000 }
+
+pub fn compose(snakes: Den, max_ticks: Int = Int.max_value()) -> Score {
+  // No snake is left out.
+  claim if succeeds {
+    result.voices.size == snakes.size
+      and every i in 0..snakes.size { result.voices[i].snake == snakes[i] }
+  }
+
+  claim if succeeds { result.end() <= max_ticks }
 
   wakings = waking.wake(snakes)
   var close = 0
   for i, snake in snakes {
     close = max(close, (wakings[i].tick + warming.ticks_to_sun(snake)).round_up(slow_beat))
   }
+
+  if close + chord_ticks > max_ticks { fail TooLong { ticks: close + chord_ticks } }
 
   var voices = List<Voice>()
   for i, snake in snakes {
