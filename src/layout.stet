@@ -11,7 +11,7 @@ pub const field_bottom = 1760.0
 
 const first_tick_x = 380.0
 const room_for_sun = 760.0
-const narrowest_tick = 7.0
+const narrowest_tick = 7.5
 const narrowest_score = 2400.0
 const tallest_step = 24.0
 const steps_between_lanes = 5

@@ -1,6 +1,7 @@
 import cli
 import io
 import ./den
+import ./sampler
 import ./score
 import ./story
 import ./wav
@@ -15,6 +16,7 @@ const example: Str = embed "../examples/narcisse.den"
 data Options {
   den: cli.FileOrDash?,  // a file, or - for standard input; leave it out to hear an example
   wav: cli.File?,        // where to write the sound, in place of snakes.wav
+  svg: cli.File?,        // where to write the sampler, in place of snakes.svg
 }
 
 Options is cli.Cli { den as "DEN" }
@@ -37,9 +39,17 @@ fn run() {
   snakes = den.parse(read_den(options.den))
   canon = score.compose(snakes, max_ticks: wav.longest_score_ticks)
   wav_path: Path = options.wav?.path() else "snakes.wav"
+  svg_path: Path = options.svg?.path() else "snakes.svg"
   refuse_overwriting(options.den, wav_path)
+  refuse_overwriting(options.den, svg_path)
+
+  // Unlike is_same_file, this also compares files that don't exist yet.
+  if io.is_within(wav_path, svg_path) and io.is_within(svg_path, wav_path) {
+    fail cli.invalid("snakes", "the sound and the sampler need a file each")
+  }
 
   io.save_with(wav_path, add => wav.record(canon, add))
+  io.save(svg_path, sampler.embroider(canon))
   Console.print(story.tell(canon))
 }
 

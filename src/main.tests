@@ -32,7 +32,7 @@ test "a mistake in the den is pointed out, and nothing is written" with scenario
       stderr: "snakes: line 2, column 4: a scale is / to rise, \\ to fall or - to hold\n",
     }
 
-    expect read_file_bytes("snakes.wav") is none
+    expect read_file_bytes("snakes.wav") is none and read_file("snakes.svg") is none
   })
 }
 
@@ -44,8 +44,9 @@ test "a den that can't be read is reported" with scenarios {
 }
 
 test "the den is never overwritten" with scenarios {
+  option = each("--wav", "--svg")
   with_tool(() => {
-    result = run_command("pair.den --wav ./pair.den")
+    result = run_command("pair.den {option} ./pair.den")
     expect result.exit_code == 2 and result.stderr.contains("is the den itself")
     expect read_file("pair.den") == "    c\nC\n"
   })
@@ -57,5 +58,16 @@ test "a spring that no WAV could hold is refused" with scenarios {
       exit_code: 1,
       stderr: "snakes: this spring would last 426 minutes, which is more than a WAV can hold\n",
     }
+  })
+}
+
+test "the sound and the sampler go where they're told, but not to one file" with scenarios {
+  with_tool(() => {
+    expect run_command("pair.den --wav a --svg ./a").exit_code == 2
+    expect read_file_bytes("a") is none
+
+    expect run_command("pair.den --wav a --svg b").exit_code == 0
+    expect read_file_bytes("a")?.starts_with("RIFF") == true
+    expect read_file("b")?.starts_with("<svg") == true
   })
 }
