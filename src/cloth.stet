@@ -45,6 +45,13 @@ pub fn Cloth.sew(edit self, part: Literal, colour: Str, width: F64, stitches: [S
     """)
 }
 
+// A French knot is a tight loop of thread, and each is turned a different way.
+pub fn Cloth.knot(edit self, colour: Str, size: F64, places: [Point]) {
+  loops =
+    places.map(at => List.filled_by(6, i => around(at, size / 4.0, at.x + at.y + 1.1 * F64(i))))
+  @sew("knots", colour, 0.4 * size, loops)
+}
+
 // Lays down a piece of felt, so that no linen shows between the stitches that go over it.
 pub fn Cloth.patch(edit self, colour: Str, outline: [Point]) {
   @layers.push("<path fill=\"{colour}\" d=\"{path_data([outline])}Z\"/>\n")

@@ -6,11 +6,12 @@ import ./score { Score, Voice }
 import ./warming { Note, Stage }
 
 pub const height = 2200.0
-pub const field_top = 380.0
-pub const field_bottom = 1760.0
+pub const margin = 100.0
+pub const ground = 1960.0
 
+const field_top = 480.0
+const field_bottom = 1800.0
 const first_tick_x = 380.0
-const room_for_sun = 760.0
 const narrowest_tick = 7.5
 const narrowest_score = 2400.0
 const tallest_step = 24.0
@@ -18,7 +19,6 @@ const steps_between_lanes = 5
 const steps_climbed = Stage.basking.octaves_up * scale.steps_per_octave
 
 pub data Layout {
-  width: F64,
   tick_width: F64,
   step: F64,             // The height of one step of the scale. It sets the size of the snakes too.
   baselines: List<F64>,  // For each voice, where pitch 0 would be.
@@ -44,8 +44,7 @@ pub fn Layout.new(score: Score) -> Layout {
   }
 
   tick_width = max(narrowest_tick, narrowest_score / F64(score.end()))
-  width = first_tick_x + tick_width * F64(score.end()) + room_for_sun
-  Layout { width, tick_width, step, baselines }
+  Layout { tick_width, step, baselines }
 }
 
 pub fn Layout.x(self, tick: Int) -> F64 { first_tick_x + @tick_width * F64(tick) }

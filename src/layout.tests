@@ -7,7 +7,7 @@ test "every note is on the cloth" (lines: Scribbles) {
   for i, voice in canon.voices {
     for note in voice.notes {
       at = layout.place(i, note)
-      expect first_tick_x < at.x < layout.width - room_for_sun and field_top < at.y < field_bottom
+      expect first_tick_x < at.x < layout.x(canon.end()) and field_top < at.y < field_bottom
     }
   }
 }

@@ -1,5 +1,5 @@
 // These tests read the stitches back out of the finished SVG.
-import ./cloth { Stitch, point }
+import ./cloth { point }
 import ./den
 import ./scribbles { Scribbles }
 
@@ -49,4 +49,11 @@ test "each note has one stitch, placed by its time and pitch" (lines: Scribbles)
 
 test "so it is for a lone head, a crowd, and tunes that reach the ends of the organ" {
   check_backs(each("@", "@/\n".repeat(40), "@{"/".repeat(15)}\n@{`\`.repeat(10)}"))
+}
+
+test "a red thread leads from the note that wakes a neighbour" {
+  canon = score.compose(den.parse("c//\n      e\n g"))
+  [call] = read_paths(embroider(canon), "call") else panic("expected one thread")
+  struck = Layout.new(canon).place(0, canon.voices[0].notes[2])
+  expect (call[0][0] - struck).length() < 0.1
 }
