@@ -7,7 +7,7 @@ pub type Point = Vec2<F64>
 // One length of thread, as the points that it passes through.
 pub type Stitch = List<Point>
 
-pub type Cloth { width: F64, height: F64, layers: List<Html> = [] }
+pub type Cloth { pub readonly width: F64, pub readonly height: F64, layers: List<Html> = [] }
 
 pub fn Cloth.new(width: F64, height: F64) -> Cloth { Cloth { width, height } }
 

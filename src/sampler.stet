@@ -1,11 +1,14 @@
 // The embroidered score, from the back of the picture to the front.
 import ./body { Body }
 import ./cliff
-import ./cloth { Cloth, Point, Stitch }
+import ./cloth { Cloth, Point, Stitch, point }
 import ./layout { Layout }
+import ./lettering
 import ./score { Score }
 import ./sun { Sun }
 import ./warming { slow_beat }
+
+const title = "Music for Waking Snakes"
 
 // If a neighbour woke this voice, returns the place of the note that did it.
 fn waking_call(canon: Score, plan: Layout, voice: Int) -> Point? {
@@ -26,6 +29,25 @@ fn running_stitch(from: Point, to: Point) -> List<Stitch> {
   stitches
 }
 
+// Spells out the den in one row under the grass, each tune in its snake's colour.
+fn sew_tunes(edit linen: Cloth, canon: Score) {
+  gap = 3
+  letters = F64(canon.voices.sum(voice => voice.snake.spelling.size + gap) - gap)
+  letter_width = min(66.0, (linen.width - 3.0 * layout.margin) / letters)
+  var corner = point((linen.width - letters * letter_width) / 2.0, layout.ground + 45.0)
+  for i, voice in canon.voices {
+    spelling = voice.snake.spelling
+    lettering.write(
+      edit linen,
+      spelling,
+      body.morph(i).skin,
+      corner,
+      letter_width / lettering.squares_per_letter,
+    )
+    corner.x += F64(spelling.size + gap) * letter_width
+  }
+}
+
 pub fn embroider(canon: Score) -> Text {
   plan = Layout.new(canon)
   bodies = List.filled_by(canon.voices.size, i => Body.new(plan, i, canon.voices[i].notes))
@@ -42,5 +64,9 @@ pub fn embroider(canon: Score) -> Text {
 
   // The notes go on last, so that none is hidden where two snakes cross.
   for i, snake in bodies { snake.sew_back(edit linen, plan, canon.voices[i].notes) }
-  linen.svg("Music for Waking Snakes")
+
+  lettering.write(edit linen, title.upper_ascii(), "#a8352b", point(170.0, 170.0), square: 15.0)
+  sew_tunes(edit linen, canon)
+  lettering.sew_border(edit linen)
+  linen.svg(title)
 }

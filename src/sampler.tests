@@ -1,5 +1,4 @@
 // These tests read the stitches back out of the finished SVG.
-import ./cloth { point }
 import ./den
 import ./scribbles { Scribbles }
 
