@@ -53,7 +53,7 @@ fn Body.slope_at_note(self, i: Int) -> F64 {
 }
 
 // Follows a smooth curve through the places of the notes.
-fn Body.spine_at(self, x: F64) -> Point {
+pub fn Body.spine_at(self, x: F64) -> Point {
   next = @spine.partition_point(place => place.x <= x)
   if next == 0 { return point(x, @spine[0].y) }
   if next == @spine.size { return point(x, @spine[next - 1].y) }

@@ -4,6 +4,7 @@ import ./cliff
 import ./cloth { Cloth, Point, Stitch, point }
 import ./layout { Layout }
 import ./lettering
+import ./meadow
 import ./score { Score }
 import ./sun { Sun }
 import ./warming { slow_beat }
@@ -48,13 +49,20 @@ fn sew_tunes(edit linen: Cloth, canon: Score) {
   }
 }
 
+fn room_below(bodies: [Body], x: F64) -> F64 {
+  var room = layout.ground
+  for snake in bodies { room = min(room, layout.ground - snake.spine_at(x).y) }
+  room
+}
+
 pub fn embroider(canon: Score) -> Text {
   plan = Layout.new(canon)
   bodies = List.filled_by(canon.voices.size, i => Body.new(plan, i, canon.voices[i].notes))
   daylight = Sun.around_heads(bodies.map(snake => snake.head_centre()))
   var linen = Cloth.new(daylight.right_edge() + 1.3 * layout.margin, layout.height)
   daylight.sew(edit linen)
-  _ = cliff.sew(edit linen, bodies.map(snake => snake.coil_centre()), 4.0 * plan.step)
+  cliff_foot = cliff.sew(edit linen, bodies.map(snake => snake.coil_centre()), 4.0 * plan.step)
+  meadow.sew(edit linen, cliff_foot, x => 0.65 * room_below(bodies, x))
   for i, snake in bodies {
     call = waking_call(canon, plan, i) else continue
     linen.sew("call", "#e0261c", 0.5 * plan.step, running_stitch(call, snake.coil_centre()))

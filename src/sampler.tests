@@ -56,3 +56,14 @@ test "a red thread leads from the note that wakes a neighbour" {
   struck = Layout.new(canon).place(0, canon.voices[0].notes[2])
   expect (call[0][0] - struck).length() < 0.1
 }
+
+test "the scenery stays inside the border" {
+  canon = score.compose(den.parse(each("@", "@/\n".repeat(40), "{" ".repeat(30)}d\nc")))
+  svg = embroider(canon)
+  width = svg.split('"').get(3)?.words().get(2)?.to_float() else panic("no viewBox")
+  for part in ["petals", "grass", "knots", "ray", "letters", "tongue"] {
+    points = read_paths(svg, part).flat_map(path => path.flat_map(stitch => stitch))
+    expect points.size > 0
+    expect points.all(at => 80.0 < at.x < width - 80.0 and 80.0 < at.y < layout.height - 80.0)
+  }
+}
