@@ -1,9 +1,40 @@
 #!/bin/sh
-# Runs the built program on its bundled example.
+# Runs the built program, and has Python's own readers open what it writes.
 set -eu
 
-"$PROGRAM" > story
-grep -q 'is woken early' story
-grep -q 'all reach the sun' story
+# Takes a WAV, its length in ticks of 0.16 s, an SVG and its number of snakes.
+check_files() {
+  python3 - "$@" <<'PYTHON'
+import sys, wave
+from xml.etree import ElementTree
 
-"$PROGRAM" --help | grep -q 'Each line of DEN is a snake'
+wav, ticks, svg, snakes = sys.argv[1:]
+with wave.open(wav) as sound:
+    assert sound.getparams()[:4] == (2, 2, 44100, int(ticks) * 7056), sound.getparams()
+    sound.setpos(sound.getnframes() - 1)
+    assert len(sound.readframes(2)) == 4
+ids = [element.get("id", "") for element in ElementTree.parse(svg).iter()]
+assert sum(name.startswith("tongue-") for name in ids) == int(snakes)
+PYTHON
+}
+
+"$PROGRAM" > story
+grep -q '^1:11  all reach the sun$' story
+check_files snakes.wav 504 snakes.svg 6
+
+# The same den always makes the same files.
+"$PROGRAM" --wav again.wav --svg again.svg > story
+cmp snakes.wav again.wav
+cmp snakes.svg again.svg
+
+# A crowd, from standard input.
+python3 -c 'print("@/-\n" * 100)' | "$PROGRAM" - --wav crowd.wav --svg crowd.svg > story
+check_files crowd.wav 200 crowd.svg 100
+
+# A tune of 64 beats, which takes seven and a half minutes to reach the sun.
+python3 -c 'print("@" + "/-\\" * 21)' > long.den
+"$PROGRAM" long.den --wav long.wav --svg long.svg > story
+check_files long.wav 2872 long.svg 1
+
+"$PROGRAM" --help > help
+grep -q 'Each line of DEN is a snake' help
