@@ -24,3 +24,16 @@
    overwritten.
 
 ## Other rules that a user would notice
+- The music begins when the thaw reaches the shallowest snake, so indenting every line changes
+  nothing. A tab counts as four spaces.
+- Blank lines and comments don't separate neighbours.
+- If the thaw and a neighbour would wake a snake on the same beat, the thaw gets the credit.
+- The chord falls on the first slow beat by which every snake has basked for four repeats. The
+  snakes take C, G and E by turns, each near its own head, and the organ doubles them in the octaves
+  below. So a lone snake ends on octaves of C.
+- A tune is refused if it would fall below C0 when frozen or rise above C9 when warm. That's the
+  compass of a great organ, and it keeps every note audible.
+- A piece is refused if it's too long for a WAV, which holds about six and three quarter hours.
+- Every piece has the same peak level, so the larger the crowd, the softer its first groan.
+- A longer piece has a wider cloth, and a crowded den has slimmer snakes.
+- The same den always makes the same files. Each replaces any old file whole, the WAV first.
