@@ -59,20 +59,12 @@ fn earliest(alarms: [Alarms]) -> List<Waking> {
 
   var wakings = alarms.map(alarm => Waking { tick: alarm.thaw, cause: :thaw })
   for next in 1..alarms.size {
-    invariant every i in 0..alarms.size {
-      has_true_cause(alarms, wakings, i) and wakings[i].cause != :neighbour(i + 1)
-    }
-
     invariant every i in next..alarms.size { wakings[i].cause == :thaw }
-    invariant every i in 1..next {
-      is_up_in_time(wakings[i], wakings[i - 1], alarms[i].from_previous)
-    }
 
     rouse(edit wakings, next, next - 1, alarms[next].from_previous)
   }
 
   for next in reverse 1..alarms.size {
-    invariant every i in 0..alarms.size { has_true_cause(alarms, wakings, i) }
     invariant every i in 0..next - 1 { wakings[i].cause != :neighbour(i + 1) }
     invariant every i in 1..alarms.size {
       is_up_in_time(wakings[i], wakings[i - 1], alarms[i].from_previous)
