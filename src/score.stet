@@ -17,6 +17,9 @@ pub type Score {
       and scale.letter(voice.notes[voice.notes.size - 1].pitch) is :c | :e | :g
   }
 
+  // Every snake is fully warm by then, and has basked for four whole rounds.
+  claim every voice in @voices { warming.has_basked(voice.notes, voice.snake.tune) }
+
 // The snakes take these in turn, so that any three make a whole chord.
 const chord: [Letter] = [:c, :g, :e]
 
@@ -45,6 +48,7 @@ pub fn compose(snakes: Den, max_ticks: Int = Int.max_value()) -> Score {
   for i, snake in snakes {
     chord_pitch = warming.landing(snake.head(), chord[i % chord.size])
     notes = warming.sing(snake.tune, wakings[i].tick, close, chord_pitch)
+    proof warming.basks_in_time(notes, snake.tune, wakings[i].tick, close)
     voices.push(Voice { snake, waking: wakings[i], notes })
   }
 

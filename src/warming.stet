@@ -1,5 +1,7 @@
 // What one snake sings, from its waking to the end of the closing chord. Time is counted in ticks,
 // and a tick is one beat of the warmest snake.
+part proofs/warming
+
 import ./den { ColdPitch, Snake, Tone, Tune }
 import ./scale { Letter, Pitch, steps_per_octave }
 
@@ -43,7 +45,14 @@ claim every round: Size {
 // Even the last snake to warm has four rounds of basking.
 const rounds_to_sun = 12
 
+pub spec fn beats_in(tones: [Tone]) -> Int { tones.sum(tone => tone.beats) }
+
+// For each beat of its tune, a snake spends 16 ticks frozen, 8 in each middle stage and 4 basking.
+pub spec fn way_to_sun(tune: Tune) -> Int { 44 * beats_in(tune) }
+
 pub fn ticks_to_sun(snake: Snake) -> Int {
+  claim result == way_to_sun(snake.tune)
+
   var ticks = 0
   for round in 0..rounds_to_sun { ticks += snake.beats() * stage_in(round).beat_ticks }
   ticks
@@ -63,12 +72,21 @@ pub spec fn is_song(notes: [Note], tune: Tune, wakes: Int, close: Int) -> Bool {
     and notes[0].start == wakes
     and notes[last].start == close
     and notes[last].end == close + chord_ticks
+    and notes[last].stage == :basking
     and every i in 0..last {
       notes[i].start < notes[i].end
         and notes[i].end == notes[i + 1].start
         and notes[i].stage == stage_in(i / tune.size)
         and is_sung_from(notes[i], tune[i % tune.size], close)
     }
+}
+
+// Whether a song is fully warm from its ninth round through its last note, and has four whole
+// rounds of that before the last note.
+pub spec fn has_basked(notes: [Note], tune: Tune) -> Bool {
+  notes.size > 12 * tune.size
+    and every i in 8 * tune.size..notes.size { notes[i].stage == :basking }
+    and notes[12 * tune.size].start == notes[8 * tune.size].start + 4 * beats_in(tune)
 }
 
 pub fn sing(tune: Tune, wakes: Int, close: Int, chord_pitch: Pitch) -> List<Note> {

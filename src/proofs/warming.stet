@@ -1,0 +1,50 @@
+// What follows from `is_song`, for a snake that has time to reach the sun.
+part of warming
+
+// For each beat of a tune, the ticks that pass before this round begins.
+spec fn ticks_before(round: Int) -> Int {
+  match round {
+    0 => 0
+    1..=2 => 8 + 8 * round
+    3..=4 => 16 + 4 * round
+    5..=8 => 24 + 2 * round
+    else => 32 + round
+  }
+}
+
+// Until the sun nothing is cut short, so a round's tones begin just where its beats add up to.
+proof fn tone_begins(notes: [Note], tune: Tune, wakes: Int, close: Int, round: Int, tone: Int) {
+  require is_song(notes, tune, wakes, close), wakes + way_to_sun(tune) <= close
+  require 0 <= round < 12, 0 <= tone <= tune.size
+  decreases (round, tone)
+  claim round * tune.size + tone < notes.size
+  claim notes[round * tune.size + tone].start
+    == wakes
+      + ticks_before(round) * beats_in(tune)
+      + stage_in(round).beat_ticks * beats_in(tune[..tone])
+
+  if tone > 0 {
+    tone_begins(notes, tune, wakes, close, round, tone - 1)
+    at = round * tune.size + tone - 1
+    prove at / tune.size == round and at % tune.size == tone - 1
+    prove beats_in(tune[..tone]) == beats_in(tune[..tone - 1]) + tune[tone - 1].beats
+    prove beats_in(tune[..tone]) <= beats_in(tune)
+    prove ticks_before(round) * beats_in(tune) + stage_in(round).beat_ticks * beats_in(tune[..tone])
+        <= way_to_sun(tune) by {
+      cases round
+    }
+
+    prove notes[at].start < close
+  } else if round > 0 {
+    tone_begins(notes, tune, wakes, close, round - 1, tune.size)
+    prove ticks_before(round) == ticks_before(round - 1) + stage_in(round - 1).beat_ticks
+  }
+}
+
+pub proof fn basks_in_time(notes: [Note], tune: Tune, wakes: Int, close: Int) {
+  require is_song(notes, tune, wakes, close), wakes + way_to_sun(tune) <= close
+  claim has_basked(notes, tune)
+
+  tone_begins(notes, tune, wakes, close, 8, 0)
+  tone_begins(notes, tune, wakes, close, 11, tune.size)
+}
