@@ -2,7 +2,7 @@
 // snakes keep one pulse.
 import ./den { Den, Snake }
 import ./scale
-import ./warming { slow_beat }
+import ./warming { beats_in, slow_beat }
 
 // A neighbour is named by its position in the den.
 pub type Cause = thaw | neighbour(Int)
@@ -14,9 +14,25 @@ type Delay = Int where it > 0
 // All that could wake one snake.
 data Alarms { thaw: Int, from_previous: Delay?, from_next: Delay? }
 
+// Whether `pitch` is the sleeper's head note, in any octave.
+pub spec fn is_its_note(sleeper: Snake, pitch: Int) -> Bool {
+  (pitch - sleeper.tune[0].pitch) % 5 == 0
+}
+
+// The ticks from a singer's waking until it first strikes the sleeper's note, if it ever does.
+pub spec fn first_call(singer: Snake, sleeper: Snake) -> Int? {
+  struck = try singer.tune.find_where(tone => is_its_note(sleeper, tone.pitch))
+  slow_beat * beats_in(singer.tune[..struck])
+}
+
 // The sleeper wakes one slow beat after its note is struck. A tune has the same letters in every
 // round, so only the first round, which is frozen, can wake anyone.
 fn delay(singer: Snake, sleeper: Snake) -> Delay? {
+  claim (result is none) == (first_call(singer, sleeper) is none)
+  claim if result is some(ticks) and first_call(singer, sleeper) is some(call) {
+    ticks == call + slow_beat
+  }
+
   letter = scale.letter(sleeper.head())
   struck = try singer.tune.find_where(tone => scale.letter(tone.pitch) == letter)
   (singer.tune[..struck].sum(tone => tone.beats) + 1) * slow_beat
@@ -86,8 +102,35 @@ fn rouse(edit wakings: [Waking], sleeper: Int, singer: Int, after: Delay?) {
 }
 
 // The music begins as the thaw reaches the shallowest snake, and it sinks one space in a slow beat.
+pub spec fn thaw_reaches(snake: Snake, snakes: [Snake]) -> Int {
+  (snake.depth - (snakes.map(each => each.depth).min() else 0)) * slow_beat
+}
+
+// Whether snake `i` wakes just when its cause says, and no later than any other cause would wake
+// it.
+pub spec fn is_woken_by_rule(snakes: [Snake], wakings: [Waking], i: Int) -> Bool {
+  require snakes.size == wakings.size, 0 <= i < snakes.size
+
+  tick = wakings[i].tick
+  has_cause = match wakings[i].cause {
+    :thaw => tick == thaw_reaches(snakes[i], snakes)
+    :neighbour(j) => tick < thaw_reaches(snakes[i], snakes)
+      and 0 <= j < snakes.size
+      and (j == i - 1 or j == i + 1)
+      and first_call(snakes[j], snakes[i]) is some(call)
+      and tick == wakings[j].tick + call + slow_beat
+  }
+
+  has_cause and every j in 0..snakes.size {
+    if (j == i - 1 or j == i + 1) and first_call(snakes[j], snakes[i]) is some(call) {
+      tick <= wakings[j].tick + call + slow_beat
+    }
+  }
+}
+
 pub fn wake(snakes: Den) -> List<Waking> {
   claim result.size == snakes.size
+  claim every i in 0..snakes.size { is_woken_by_rule(snakes, result, i) }
 
   shallowest = snakes.map(snake => snake.depth).min() else panic("a den has a snake")
   earliest(List.filled_by(snakes.size, i => Alarms {
