@@ -1,7 +1,9 @@
 // The whole canon. The sound and the sampler are both made from this one list of notes.
+part proofs/score
+
 import ./den { Den, Snake }
 import ./scale { Letter }
-import ./waking { Waking }
+import ./waking { Waking, is_its_note }
 import ./warming { Note, chord_ticks, slow_beat }
 
 // A voice's last note is its part in the closing chord.
@@ -19,6 +21,40 @@ pub type Score {
 
   // Every snake is fully warm by then, and has basked for four whole rounds.
   claim every voice in @voices { warming.has_basked(voice.notes, voice.snake.tune) }
+
+  // A snake wakes with the thaw, or earlier at a note that a neighbour really sings in this score.
+  claim every i in 0..@voices.size { wakes_for_a_reason(@voices, i) }
+
+  // No snake sleeps through its note, in any round of either neighbour's song.
+  claim every i in 1..@voices.size {
+    heeds(@voices[i], @voices[i - 1]) and heeds(@voices[i - 1], @voices[i])
+  }
+
+spec fn wakes_for_a_reason(voices: [Voice], i: Int) -> Bool {
+  require 0 <= i < voices.size
+
+  sleeper = voices[i]
+  thaw = waking.thaw_reaches(sleeper.snake, voices.map(voice => voice.snake))
+  match sleeper.waking.cause {
+    :thaw => sleeper.waking.tick == thaw
+    :neighbour(j) => sleeper.waking.tick < thaw
+      and 0 <= j < voices.size
+      and (j == i - 1 or j == i + 1)
+      and is_woken_by(sleeper, voices[j])
+  }
+}
+
+spec fn is_woken_by(sleeper: Voice, singer: Voice) -> Bool {
+  any note in singer.notes {
+    is_its_note(sleeper.snake, note.pitch) and sleeper.waking.tick == note.start + slow_beat
+  }
+}
+
+spec fn heeds(sleeper: Voice, singer: Voice) -> Bool {
+  every note in singer.notes {
+    if is_its_note(sleeper.snake, note.pitch) { sleeper.waking.tick <= note.start + slow_beat }
+  }
+}
 
 // The snakes take these in turn, so that any three make a whole chord.
 const chord: [Letter] = [:c, :g, :e]
@@ -52,6 +88,7 @@ pub fn compose(snakes: Den, max_ticks: Int = Int.max_value()) -> Score {
     voices.push(Voice { snake, waking: wakings[i], notes })
   }
 
+  proof wakings_are_heard(voices, snakes, wakings, close)
   Score { voices, close }
 }
 

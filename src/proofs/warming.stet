@@ -48,3 +48,19 @@ pub proof fn basks_in_time(notes: [Note], tune: Tune, wakes: Int, close: Int) {
   tone_begins(notes, tune, wakes, close, 8, 0)
   tone_begins(notes, tune, wakes, close, 11, tune.size)
 }
+
+pub proof fn first_round_is_slow(notes: [Note], tune: Tune, wakes: Int, close: Int, tone: Int) {
+  require is_song(notes, tune, wakes, close), wakes + way_to_sun(tune) <= close
+  require 0 <= tone < tune.size
+  claim tone < notes.size - 1 and notes[tone].start == wakes + slow_beat * beats_in(tune[..tone])
+
+  tone_begins(notes, tune, wakes, close, 0, tone)
+  tone_begins(notes, tune, wakes, close, 1, 0)
+}
+
+pub proof fn notes_are_in_order(notes: [Note], tune: Tune, wakes: Int, close: Int) {
+  require is_song(notes, tune, wakes, close)
+  claim every j in 0..notes.size {
+    every i in 0..j { notes[i].start < notes[i].end <= notes[j].start }
+  }
+}
