@@ -63,6 +63,11 @@ pub data TooLong { ticks: Int }
 
 pub fn TooLong.minutes(self) -> Int { @ticks * warming.tick_ms / 60_000 }
 
+// The first slow beat on which this snake could strike the chord.
+spec fn ready_at(snake: Snake, woken: Waking) -> Int {
+  (woken.tick + warming.way_to_sun(snake.tune)).ceil_div(slow_beat) * slow_beat
+}
+
 pub fn compose(snakes: Den, max_ticks: Int = Int.max_value()) -> Score {
   // No snake is left out.
   claim if succeeds {
@@ -70,11 +75,28 @@ pub fn compose(snakes: Den, max_ticks: Int = Int.max_value()) -> Score {
       and every i in 0..snakes.size { result.voices[i].snake == snakes[i] }
   }
 
+  // The chord falls on the first slow beat by which every snake has basked.
+  claim if succeeds {
+    every voice in result.voices { ready_at(voice.snake, voice.waking) <= result.close }
+      and any voice in result.voices { ready_at(voice.snake, voice.waking) == result.close }
+  }
+
+  // A den is refused only if one of its snakes couldn't finish in time.
   claim if succeeds { result.end() <= max_ticks }
+  claim if fails {
+    any i in 0..snakes.size {
+      ready_at(snakes[i], waking.wake(snakes)[i]) + chord_ticks > max_ticks
+    }
+  }
 
   wakings = waking.wake(snakes)
   var close = 0
+  spec var latest = 0
   for i, snake in snakes {
+    invariant 0 <= latest < snakes.size
+    invariant close == if i == 0 { 0 } else { ready_at(snakes[latest], wakings[latest]) }
+
+    spec latest = if ready_at(snake, wakings[i]) >= close { i } else { latest }
     close = max(close, (wakings[i].tick + warming.ticks_to_sun(snake)).round_up(slow_beat))
   }
 
@@ -89,12 +111,25 @@ pub fn compose(snakes: Den, max_ticks: Int = Int.max_value()) -> Score {
   }
 
   proof wakings_are_heard(voices, snakes, wakings, close)
+  prove ready_at(voices[latest].snake, voices[latest].waking) == close
   Score { voices, close }
 }
 
 pub fn Score.end(self) -> Int { @close + chord_ticks }
 
 pub fn Voice.note_at(self, tick: Int) -> Note? {
+  claim if result is some(found) { @notes.has(found) and found.start <= tick < found.end }
+
   note = try @notes.get(@notes.partition_point(each => each.end <= tick))
   if note.start <= tick { note } else { none }
+}
+
+// The organ asks `note_at` what to play, so it's given each note for the whole of its time.
+pub proof fn every_note_is_found(score: Score, voice: Int, note: Int, tick: Int) {
+  require 0 <= voice < score.voices.size, 0 <= note < score.voices[voice].notes.size
+  require score.voices[voice].notes[note].start <= tick < score.voices[voice].notes[note].end
+  claim score.voices[voice].note_at(tick) == score.voices[voice].notes[note]
+
+  singer = score.voices[voice]
+  warming.notes_are_in_order(singer.notes, singer.snake.tune, singer.waking.tick, score.close)
 }

@@ -65,6 +65,7 @@ fn earliest(alarms: [Alarms]) -> List<Waking> {
 
   // No snake wakes without a reason.
   claim every i in 0..result.size { has_true_cause(alarms, result, i) }
+  claim if alarms.all(alarm => alarm.thaw >= 0) { result.all(waking => waking.tick >= 0) }
 
   // No snake sleeps through the thaw, or through a neighbour's call.
   claim every i in 0..result.size { result[i].tick <= alarms[i].thaw }
@@ -130,7 +131,7 @@ pub spec fn is_woken_by_rule(snakes: [Snake], wakings: [Waking], i: Int) -> Bool
 
 pub fn wake(snakes: Den) -> List<Waking> {
   claim result.size == snakes.size
-  claim every i in 0..snakes.size { is_woken_by_rule(snakes, result, i) }
+  claim every i in 0..snakes.size { result[i].tick >= 0 and is_woken_by_rule(snakes, result, i) }
 
   shallowest = snakes.map(snake => snake.depth).min() else panic("a den has a snake")
   earliest(List.filled_by(snakes.size, i => Alarms {
