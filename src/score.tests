@@ -48,7 +48,7 @@ fn Acting.sing_beat(edit self, line: Scribble) -> Int? {
   @pitch + 5 * warmth
 }
 
-test "the score is what happens when the spring is acted out" (lines: Scribbles) {
+fn check_against_model(lines: [Scribble]) {
   score = compose(den.parse(scribbles.typed(lines)))
   for i, struck in act_out(lines, score.close) {
     notes = score.voices[i].notes
@@ -56,11 +56,25 @@ test "the score is what happens when the spring is acted out" (lines: Scribbles)
   }
 }
 
-test "every snake basks for four whole rounds before the chord" (lines: Scribbles) {
+fn check_basking(lines: [Scribble]) {
   score = compose(den.parse(scribbles.typed(lines)))
   for voice in score.voices {
     expect voice.note_at(score.close - 4 * voice.snake.spelling.size)?.stage == :basking
   }
+}
+
+test "the score is what happens when the spring is acted out" (lines: Scribbles) {
+  check_against_model(lines)
+}
+
+test "every snake basks for four whole rounds before the chord" (lines: Scribbles) {
+  check_basking(lines)
+}
+
+test "both hold for a dozen long tunes" (seed: u64) {
+  lines = scribbles.long_tunes(seed, snakes: 12)
+  check_against_model(lines)
+  check_basking(lines)
 }
 
 test "three snakes make a whole chord, even if they're all alike" {
