@@ -36,4 +36,6 @@
 - A piece is refused if it's too long for a WAV, which holds about six and three quarter hours.
 - Every piece has the same peak level, so the larger the crowd, the softer its first groan.
 - A longer piece has a wider cloth, and a crowded den has slimmer snakes.
+- An output that is the den is refused, under any name, and also after `- < my.den`. The command
+  can't know where a den in a pipe came from.
 - The same den always makes the same files. Each replaces any old file whole, the WAV first.

@@ -21,27 +21,36 @@ data Options {
 
 Options is cli.Cli { den as "DEN" }
 
-fn read_den(source: cli.FileOrDash?) -> Text {
-  named = source else return example
+// `file` is the file that the den is kept in, if that's known.
+data Source { bytes: List<u8>, file: io.Stat? = none }
 
-  // Bytes that aren't UTF-8 do no harm in a comment, and are pointed out anywhere else.
-  io.reader_or_stdin(named.path()).read_all().utf8_lossy()
+fn read_den(operand: cli.FileOrDash?) -> Source {
+  named = operand else return Source { bytes: example.bytes }
+  if named.path() is some(path) {
+    return Source { bytes: io.reader(path).read_all(), file: io.stat(path) }
+  }
+
+  redirected = io.open_stdin() else return Source { bytes: io.read_stdin() }
+  Source { bytes: redirected.read_all(), file: redirected.stat() }
 }
 
-fn refuse_overwriting(source: cli.FileOrDash?, output: Path) {
-  if source?.path() is some(path) and io.is_same_file(path, output) {
+fn refuse_overwriting(source: Source, output: Path) {
+  if source.file is some(file) and io.stat(output) is some(other) and file.is_same_file(other) {
     fail cli.invalid("snakes", "{output} is the den itself")
   }
 }
 
 fn run() {
   options = cli.read<Options>("snakes")
-  snakes = den.parse(read_den(options.den))
+  source = read_den(options.den)
+
+  // Bytes that aren't UTF-8 do no harm in a comment, and are pointed out anywhere else.
+  snakes = den.parse(source.bytes.utf8_lossy())
   canon = score.compose(snakes, max_ticks: wav.longest_score_ticks)
   wav_path: Path = options.wav?.path() else "snakes.wav"
   svg_path: Path = options.svg?.path() else "snakes.svg"
-  refuse_overwriting(options.den, wav_path)
-  refuse_overwriting(options.den, svg_path)
+  refuse_overwriting(source, wav_path)
+  refuse_overwriting(source, svg_path)
 
   // Unlike is_same_file, this also compares files that don't exist yet.
   if io.is_within(wav_path, svg_path) and io.is_within(svg_path, wav_path) {

@@ -36,5 +36,25 @@ python3 -c 'print("@" + "/-\\" * 21)' > long.den
 "$PROGRAM" long.den --wav long.wav --svg long.svg > story
 check_files long.wav 2872 long.svg 1
 
+# The den is never overwritten, however it arrives and whatever else it's called.
+echo '@/' > mine.den
+ln -s mine.den soft.den
+ln mine.den hard.den
+for operand in mine.den soft.den -; do
+  for option in --wav --svg; do
+    for output in mine.den soft.den hard.den; do
+      code=0
+      "$PROGRAM" "$operand" "$option" "$output" < mine.den > story 2> refusal || code=$?
+      test "$code" = 2
+      grep -q 'is the den itself' refusal
+      test "$(cat "$output")" = '@/'
+    done
+  done
+done
+
+# Any other output is written, even if it's there already.
+"$PROGRAM" - < mine.den > story
+check_files snakes.wav 152 snakes.svg 1
+
 "$PROGRAM" --help > help
 grep -q 'Each line of DEN is a snake' help
