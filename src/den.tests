@@ -1,3 +1,5 @@
+import ./scribbles { Scribbles }
+
 fn tones(text: Str) -> List<(Int, Int)> {
   parse(text)[0].tune.map(tone => (Int(tone.pitch), Int(tone.beats)))
 }
@@ -43,4 +45,19 @@ test "any text is refused, or has a beat for each character of a snake" (
 ) {
   snakes = parse("{before}@/-{after}") catch _ { return }
   for snake in snakes { expect snake.beats() == snake.spelling.size }
+}
+
+test "a stray character anywhere in a den is pointed out" (lines: Scribbles, row: u8, place: u8) {
+  line = Int(row) % lines.size
+  after_head = Int(place) % (lines[line].marks.size + 2)
+  column = lines[line].depth + after_head
+  var text = scribbles.typed(lines)
+  text.insert(scribbles.typed(lines[..line]).size + column, "é")
+  slip: Slip = if after_head == 0 { :bad_head } else { :bad_mark }
+  _ = parse(text) catch mistake {
+    expect mistake == Mistake.at(line + 1, column + 1, slip)
+    return
+  }
+
+  panic("the stray character was accepted")
 }

@@ -35,10 +35,34 @@ fn read_den(operand: cli.FileOrDash?) -> Source {
 }
 
 fn refuse_overwriting(source: Source, output: Path) {
+  claim if succeeds and source.file is some(file) {
+    io.stat(output) called and every io.stat(_) returned found {
+      if found is some(other) { (file.device, file.inode) != (other.device, other.inode) }
+    }
+  }
+
   if source.file is some(file) and io.stat(output) is some(other) and file.is_same_file(other) {
     fail cli.invalid("snakes", "{output} is the den itself")
   }
 }
+
+// Nothing is written until the den has been read without a mistake, and has made a score. Nor is
+// any file written that wasn't first told apart from the den.
+claim before io.save_with(path, _, _) {
+  den.parse returned _
+    and score.compose returned _
+    and last read_den returned source
+    and refuse_overwriting(source, path) returned _
+}
+
+claim before io.save(path, _, _) {
+  den.parse returned _
+    and score.compose returned _
+    and last read_den returned source
+    and refuse_overwriting(source, path) returned _
+}
+
+claim never uses files except [files.read, io.save_with, io.save]
 
 fn run() {
   options = cli.read<Options>("snakes")
