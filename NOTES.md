@@ -9,6 +9,9 @@
   end at once, so the chord cuts the last repeat short. Every other repeat is whole.
 - **Which stitches are "along a back"?** Those of the bright stripe down the middle. The satin on
   the flanks and the coiled tail only fill out the body.
+- **Must the music grow louder all the way?** Here it has to end louder than it began, both just
+  before the chord and in it. It may dip on the way, since the cave favours some pitches, and snakes
+  that bask in unison can be louder than the chord that they then spread into.
 
 ## Rules that must always hold
 1. My tune keeps its shape at every speed. Each stage plays the same steps in the same rhythm, twice

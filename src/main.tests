@@ -71,3 +71,14 @@ test "the sound and the sampler go where they're told, but not to one file" with
     expect read_file("b")?.starts_with("<svg") == true
   })
 }
+
+test "the saved files are the whole sound and the whole sampler of the den" with scenarios {
+  canon = score.compose(den.parse("    c\nC\n"))
+  var sound = List<u8>()
+  wav.record(canon, piece => sound.extend(piece))
+  with_tool(() => {
+    expect run_command("pair.den").exit_code == 0
+    expect read_file_bytes("snakes.wav") == sound
+    expect read_file("snakes.svg") == sampler.embroider(canon)
+  })
+}

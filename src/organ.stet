@@ -124,7 +124,8 @@ pub fn Organ.play(self, score: Score, tick: Int) -> List<Frame> {
   frames
 }
 
-// The swell box opens steadily through the whole piece.
+// The swell box opens steadily through the whole piece. It has to outweigh the cave, which favours
+// some pitches, and a unison, which is louder than the same snakes in a chord.
 fn swell(score: Score, frame: Int) -> F64 {
-  0.55 + 0.45 * F64(frame) / F64(score.end() * frames_per_tick)
+  0.4 + 0.6 * F64(frame) / F64(score.end() * frames_per_tick)
 }

@@ -42,3 +42,43 @@ test "a note begins and ends in silence" {
     expect organ.play(canon, note.end - 1)[frames_per_tick - 1].left.abs() < 0.01
   }
 }
+
+// One snake in a crowd changes its tune. The rest sound as they did, so the difference between the
+// two performances is that snake's alone, and is silence if the organ leaves it out.
+fn check_is_played(snake: Size, crowd: Size) {
+  organ = Organ.new()
+  unison = score.compose(den.parse("C\n".repeat(crowd)))
+  canon = score.compose(den.parse("C\n".repeat(snake) + "a\n" + "C\n".repeat(crowd - snake - 1)))
+  for note in canon.voices[snake].notes {
+    var difference = organ.play(canon, middle(note))
+    for at, frame in organ.play(unison, middle(note)) {
+      difference[at].left -= frame.left
+      difference[at].right -= frame.right
+    }
+
+    expect strength_of(difference, scale.hertz(note.pitch)) > 0.1
+  }
+}
+
+test "the organ plays each snake of a dozen" { check_is_played(each(0..12), crowd: 12) }
+
+test "the organ plays the first and last snakes of a great crowd" {
+  set_time_limit(120s)
+  check_is_played(each(0, 129), crowd: 130)
+}
+
+test "a held note sounds without a break, and swells" {
+  organ = Organ.new()
+  canon = score.compose(den.parse("a-------"))
+  held = canon.voices[0].notes[0]
+  var frames = List<Frame>()
+  for tick in held.start + 2..held.end - 2 { frames += organ.play(canon, tick) }
+
+  // A fiftieth of a second holds two of this note's cycles.
+  for moment in frames.chunks(frames_per_second / 50) {
+    expect moment.any(frame => frame.left.abs() > 0.25)
+  }
+
+  powers = frames.chunks(frames.size / 4).map(part => part.sum(frame => frame.left * frame.left))
+  expect powers.is_sorted() and powers[3] > 1.3 * powers[0]
+}

@@ -72,7 +72,7 @@ test "every snake basks for four whole rounds before the chord" (lines: Scribble
 }
 
 test "both hold for a dozen long tunes" (seed: u64) {
-  lines = scribbles.long_tunes(seed, snakes: 12)
+  lines = scribbles.draw(seed, snakes: 12, most_marks: 60, deepest: 60)
   check_against_model(lines)
   check_basking(lines)
 }

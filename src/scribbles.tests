@@ -26,19 +26,19 @@ fn is_playable(head: Head, marks: [Mark]) -> Bool {
   true
 }
 
-// Generated lists lean toward the small, so this draws a den of long tunes from a seed.
-pub fn long_tunes(seed: u64, snakes: Size) -> List<Scribble> {
+// Generated lists lean toward the small, so this draws evenly up to the limits, from a seed.
+pub fn draw(seed: u64, snakes: Size, most_marks: Size, deepest: Depth) -> List<Scribble> {
   var rng = random.new(seed)
   List.filled_by(snakes, _ => {
     head = rng.below(10)
-    length = 6 + rng.below(55)
+    length = rng.below(most_marks + 1)
     var marks = List<Mark>()
     while marks.size < length {
       longer = marks + [Mark.all[rng.below(3)]]
       if is_playable(head, longer) { marks = longer }
     }
 
-    Scribble { depth: rng.below(61), head, marks }
+    Scribble { depth: rng.below(deepest + 1), head, marks }
   })
 }
 

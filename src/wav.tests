@@ -1,4 +1,10 @@
+import math { tau }
 import ./den
+import ./scale
+import ./scribbles
+import ./warming { slow_beat }
+
+const example: Str = embed "../examples/narcisse.den"
 
 fn recorded(text: Str) -> List<u8> {
   var bytes = List<u8>()
@@ -31,4 +37,104 @@ test "the music swells, and the chord is its loudest part" {
   two_seconds = 4 * frames_per_second
   loudness = [0, close / 2, close].map(from => power(sound[from..from + two_seconds]))
   expect 2 * loudness[0] < loudness[1] < loudness[2]
+}
+
+// Reads the left and right channels of a finished file, between two ticks of 0.16 seconds.
+fn channels(file: [u8], from: Int, to: Int) -> List<List<F64>> {
+  tick_bytes = 7056 * 4
+  [0, 2].map(offset => file[44 + from * tick_bytes..44 + to * tick_bytes].chunks(4).map(frame => {
+    F64(i16.wrap(frame.le16(offset) else panic("part of a frame")))
+  }))
+}
+
+// The root mean square of all the sound, for both ears together.
+fn level(ears: [List<F64>]) -> F64 {
+  ears.sum(ear => ear.sum(sample => sample * sample) / F64(ear.size)).sqrt()
+}
+
+// The same for one frequency, by Goertzel's filter.
+fn level_at(ears: [List<F64>], hertz: F64) -> F64 {
+  turn = 2.0 * (tau * hertz / 44_100.0).cos()
+  ears
+    .sum(ear => {
+      var now = 0.0, before = 0.0
+      for sample in ear { (now, before) = (sample + turn * now - before, now) }
+      2.0 * (now * now + before * before - turn * now * before) / F64(ear.size).powi(2)
+    })
+    .sqrt()
+}
+
+// A share of 1 is the whole level, divided among the snakes that are awake. An echo or another
+// snake's overtone can thin a note for a moment, so one beat is asked for less than a whole song.
+fn check_notes_are_heard(text: Str) {
+  canon = score.compose(den.parse(text))
+  file = recorded(text)
+  for voice in canon.voices {
+    var shares = List<F64>()
+    for note in voice.notes {
+      for beat in 0..(note.end - note.start) / note.stage.beat_ticks {
+        tick = note.start + beat * note.stage.beat_ticks
+        ears = channels(file, tick, tick + note.stage.beat_ticks)
+        heard = level_at(ears, scale.hertz(note.pitch))
+        share = heard / level(ears) * F64(canon.voices.count(each => each.waking.tick <= tick))
+        expect heard > 100.0 and share > 0.125
+        shares.push(share)
+      }
+    }
+
+    expect shares.sum() / F64(shares.size) > 0.7
+  }
+}
+
+test "every beat of every note of the example is in the finished WAV" {
+  set_time_limit(120s)
+  check_notes_are_heard(example)
+}
+
+test "the echo swallows no pitch, from the lowest pipe to the highest" {
+  set_time_limit(120s)
+  text = "C{`\`.repeat(5)}\nD///\na{"/".repeat(11)}"
+  voices = score.compose(den.parse(text)).voices
+  expect Set.of(voices.flat_map(voice => voice.notes.map(note => note.pitch))).size == 46
+  check_notes_are_heard(text)
+}
+
+// In the first den, three snakes' overtones oppose the fourth's note. The second had the faintest
+// beat of 150 random dens.
+test "a note is still heard where other sounds work against it" {
+  set_time_limit(120s)
+  check_notes_are_heard(
+    each("c---\nc---\nc---\nc", ["   D-", `  E\`, `  E\//\\`, `    A\\--\`, "     D--/"].join("\n"))
+  )
+}
+
+test "the example swells from each quarter to the next, and then into the chord" {
+  set_time_limit(120s)
+  canon = score.compose(den.parse(example))
+  file = recorded(example)
+  edges = List.filled_by(5, quarter => quarter * canon.close / 4) + [canon.end()]
+  levels = List.filled_by(5, i => level(channels(file, edges[i], edges[i + 1])))
+  expect levels.is_sorted() and levels[4] > 2.0 * levels[0]
+}
+
+fn check_swells(text: Str) {
+  canon = score.compose(den.parse(text))
+  file = recorded(text)
+  opening = level(channels(file, 0, slow_beat))
+  expect level(channels(file, canon.close - slow_beat, canon.close)) > opening
+  expect level(channels(file, canon.close, canon.end())) > 1.2 * opening
+}
+
+// No snake joins in later here, so these dens swell least.
+test "a lone snake or a unison ends louder than it began, whatever its head" {
+  set_time_limit(120s)
+  check_swells("{Char("CDEGAcdega"[each(0..10)])}\n".repeat(each(1, 2, 3)))
+}
+
+test "a drawn den swells, and all its notes are heard" {
+  set_time_limit(120s)
+  snakes = each(2..10)
+  text = scribbles.typed(scribbles.draw(u64(snakes), snakes, most_marks: 3, deepest: 6))
+  check_swells(text)
+  check_notes_are_heard(text)
 }
