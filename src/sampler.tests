@@ -1,19 +1,13 @@
 // These tests read the stitches back out of the finished SVG.
 import ./den
 import ./scribbles { Scribbles }
-
-fn read_stitch(text: Str) -> Stitch {
-  text.split(' ').map(pair => {
-    [x, y] = pair.split(',').filter_map(number => number.to_float()) else panic("not a point")
-    point(x, y)
-  })
-}
+import ./viewing { Picture }
 
 // Returns the stitches of each path that's named `part`.
 fn read_paths(svg: Str, part: Str) -> List<List<Stitch>> {
   svg.lines().filter(line => line.starts_with("<defs><path id=\"{part}-")).map(line => {
     path_data = line.split('"').get(3) else panic("a path with no data")
-    path_data[1..].split('M').map(read_stitch)
+    viewing.read_path(path_data)
   })
 }
 
@@ -29,6 +23,11 @@ fn check_backs(text: Str) {
       stitch = stitches[at]
       (from, to) = (380.0 + tick_width * F64(note.start), 380.0 + tick_width * F64(note.end))
       expect stitch.all(each => from - 0.1 < each.x < to + 0.1)
+
+      // It runs forward for all that time, but for a needle hole at each end.
+      hole = min(0.4 * step, (to - from) / 3.0) + 0.06
+      expect stitch[0].x < from + hole and stitch[stitch.size - 1].x > to - hole
+      expect stitch.map(each => each.x).is_sorted()
 
       // The SVG's numbers are rounded to a tenth.
       middle = stitch[stitch.size / 2]
@@ -48,6 +47,51 @@ test "each note has one stitch, placed by its time and pitch" (lines: Scribbles)
 
 test "so it is for a lone head, a crowd, and tunes that reach the ends of the organ" {
   check_backs(each("@", "@/\n".repeat(40), "@{"/".repeat(15)}\n@{`\`.repeat(10)}"))
+}
+
+// Returns the name of each part that's painted at this point, from the back to the front.
+fn parts_at(picture: Picture, at: Point) -> List<Text> {
+  picture.stack_at(at).map(i => picture.shapes[i].part)
+}
+
+fn check_sun(text: Str) {
+  canon = score.compose(den.parse(text))
+  picture = viewing.view(embroider(canon))
+  first_gold = picture.shapes.find_where(shape => shape.part == "sun") else panic("no sun")
+  last_gold = picture.shapes.find_last_where(shape => shape.part == "sun") else panic("no sun")
+
+  // The gold is sewn on a disc of felt, and much of it shows.
+  disc = picture.shapes[first_gold - 1]
+  gold = picture.shapes
+    .filter(shape => shape.part == "sun")
+    .map(shape => shape.points[0].mix(shape.points[1], 0.5))
+  expect gold.all(at => disc.covers(at))
+  expect gold.count(at => parts_at(picture, at).last() == "sun") > gold.size / 4
+
+  // Each back ends in the sun, with the stitch for the chord.
+  chord_x = Layout.new(canon).x(canon.close)
+  chords = picture.shapes.filter(shape => shape.part == "notes" and shape.points[0].x >= chord_x)
+  expect chords.size == canon.voices.size
+  expect chords.all(chord => disc.covers(chord.points[chord.points.size - 1]))
+
+  // So does each head, which has two eyes of two threads each, and lies over the gold.
+  eyes = picture.shapes.filter(shape => shape.part == "eye").map(eye => eye.points[0])
+  expect eyes.size == 4 * canon.voices.size
+  for at in eyes {
+    expect disc.covers(at)
+    expect picture.stack_at(at).last() is some(top) and top > last_gold
+  }
+}
+
+test "every snake ends in the sun" (lines: Scribbles) {
+  set_time_limit(120s)
+  check_sun(scribbles.typed(lines))
+}
+
+test "so it does in a crowd, after a long wait, and from the ends of the organ" {
+  check_sun(
+    each("@/\n".repeat(40), "c\n{" ".repeat(100)}d", "@{`\`.repeat(10)}\n@{"/".repeat(15)}")
+  )
 }
 
 test "a red thread leads from the note that wakes a neighbour" {
