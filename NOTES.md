@@ -39,6 +39,8 @@
 - A piece is refused if it's too long for a WAV, which holds about six and three quarter hours.
 - Every piece has the same peak level, so the larger the crowd, the softer its first groan.
 - A longer piece has a wider cloth, and a crowded den has slimmer snakes.
+- Bodies may overlap, but backs never cross. A snake that would overtake one above it begins lower.
+- A tune that ends on its head's pitch may get a finer back thread, so that both stitches show.
 - An output that is the den is refused, under any name, and also after `- < my.den`. The command
   can't know where a den in a pipe came from.
 - The same den always makes the same files. Each replaces any old file whole, the WAV first.

@@ -180,6 +180,16 @@ fn Body.needle_gap(self, x: F64, note_width: F64) -> F64 {
   min(0.36 * @step / stretch, 0.3 * note_width)
 }
 
+// Where a quick note is repeated, a full thread's round end would cover the stitch next to it.
+fn Body.back_thread(self) -> F64 {
+  var width = 0.46 * @step
+  for i in 1..@spine.size {
+    width = min(width, 0.8 * (@spine[i] - @spine[i - 1]).length())
+  }
+
+  width
+}
+
 // The stitches alternate between two yellows, which keeps the quickest of them apart.
 pub fn Body.sew_back(self, edit linen: Cloth, plan: Layout, notes: [Note]) {
   var stitches = [List<Stitch>(), List<Stitch>()]
@@ -187,6 +197,7 @@ pub fn Body.sew_back(self, edit linen: Cloth, plan: Layout, notes: [Note]) {
     stitches[i % 2].push(@back_stitch(@spine[i], plan.x(note.end) - plan.x(note.start)))
   }
 
-  linen.sew("notes", "#ffd23f", 0.46 * @step, stitches[0])
-  linen.sew("notes", "#fff6cf", 0.46 * @step, stitches[1])
+  thread = @back_thread()
+  linen.sew("notes", "#ffd23f", thread, stitches[0])
+  linen.sew("notes", "#fff6cf", thread, stitches[1])
 }

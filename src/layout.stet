@@ -29,20 +29,46 @@ fn lowest_and_highest(voice: Voice) -> (Int, Int) {
   (pitches[0], pitches[pitches.size - 1])
 }
 
-// The cloth grows wider for a long piece, and the snakes grow slimmer in a crowded den.
-pub fn Layout.new(score: Score) -> Layout {
-  ranges = score.voices.map(lowest_and_highest)
-  steps = steps_climbed + ranges.sum(((low, high)) => high - low + steps_between_lanes)
-  step = min(tallest_step, (field_bottom - field_top) / F64(steps))
+// While note `at` sounds, its snake's back curves between that pitch and those on either side.
+fn curve_range(notes: [Note], at: Size) -> (Int, Int) {
+  (before, after) = (notes[max(at - 1, 0)].pitch, notes[min(at + 1, notes.size - 1)].pitch)
+  (min(notes[at].pitch, min(before, after)), max(notes[at].pitch, max(before, after)))
+}
 
-  var baselines = List.filled(ranges.size, 0.0)
-  var lane_top = (field_top + field_bottom - step * F64(steps - steps_between_lanes)) / 2.0
-  for i in List.filled_by(ranges.size, at => at).sorted_by(at => score.voices[at].snake.depth) {
-    (low, high) = ranges[i]
-    baselines[i] = lane_top + step * F64(high + steps_climbed)
-    lane_top += step * F64(high - low + steps_between_lanes)
+// Returns each voice's baseline and the height of all the lanes, in steps down from the top. If a
+// snake would overtake one above it, its lane is lowered until their backs are a step apart, since
+// one's stitches would hide the other's.
+fn stack_lanes(score: Score) -> (List<Int>, Int) {
+  voices = score.voices
+  var baselines = List.filled(voices.size, 0), lane_top = 0
+  var free_from = List.filled(score.end(), 0)  // At each tick, the step below the backs so far.
+  for i in List.filled_by(voices.size, at => at).sorted_by(at => voices[at].snake.depth) {
+    notes = voices[i].notes
+    (low, high) = lowest_and_highest(voices[i])
+    var baseline = lane_top + high + steps_climbed
+    for at, note in notes {
+      (_, crest) = curve_range(notes, at)
+      for tick in note.start..note.end { baseline = max(baseline, free_from[tick] + crest) }
+    }
+
+    for at, note in notes {
+      (trough, _) = curve_range(notes, at)
+      for tick in note.start..note.end { free_from[tick] = baseline - trough + 1 }
+    }
+
+    baselines[i] = baseline
+    lane_top = baseline - low - steps_climbed + steps_between_lanes
   }
 
+  (baselines, lane_top - steps_between_lanes + steps_climbed)
+}
+
+// The cloth grows wider for a long piece, and the snakes grow slimmer in a crowded den.
+pub fn Layout.new(score: Score) -> Layout {
+  (lanes, steps) = stack_lanes(score)
+  step = min(tallest_step, (field_bottom - field_top) / F64(steps + steps_between_lanes))
+  top = (field_top + field_bottom - step * F64(steps)) / 2.0
+  baselines = lanes.map(baseline => top + step * F64(baseline))
   tick_width = max(narrowest_tick, narrowest_score / F64(score.end()))
   Layout { tick_width, step, baselines }
 }

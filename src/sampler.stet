@@ -70,7 +70,7 @@ pub fn embroider(canon: Score) -> Text {
 
   for snake in bodies { snake.sew(edit linen) }
 
-  // The notes go on last, so that none is hidden where two snakes cross.
+  // The notes go on last, so that none is hidden where two bodies overlap.
   for i, snake in bodies { snake.sew_back(edit linen, plan, canon.voices[i].notes) }
 
   lettering.write(edit linen, title.upper_ascii(), "#a8352b", point(170.0, 170.0), square: 15.0)

@@ -49,6 +49,60 @@ test "so it is for a lone head, a crowd, and tunes that reach the ends of the or
   check_backs(each("@", "@/\n".repeat(40), "@{"/".repeat(15)}\n@{`\`.repeat(10)}"))
 }
 
+// Looks at the place of each note, and expects to see a stitch of its own there, on its own snake.
+fn check_backs_are_seen(text: Str) {
+  canon = score.compose(den.parse(text))
+  plan = Layout.new(canon)
+  picture = viewing.view(embroider(canon))
+  var seen = Set<Int>()
+  for i, voice in canon.voices {
+    for note in voice.notes {
+      place = plan.place(i, note)
+      stack = picture.stack_at(place)
+      top = stack.last() else panic("a note's place is bare")
+      stitch = picture.shapes[top]
+      expect stitch.part == "notes" and stitch.colour is "#ffd23f" | "#fff6cf"
+      expect (stitch.points[stitch.points.size / 2] - place).length() < 0.1
+      expect 0.2 * plan.step < stitch.width < plan.step
+      expect stack.any(under => picture.shapes[under].colour == body.morph(i).skin)
+      seen.add(top)
+
+      // More than a sliver of it shows.
+      for aside in [point(-0.3, 0.0), point(0.3, 0.0), point(0.0, -0.3), point(0.0, 0.3)] {
+        expect picture.seen_at(place + aside.scale(stitch.width)) == top
+      }
+    }
+  }
+
+  expect seen.size == canon.voices.sum(voice => voice.notes.size)
+  expect seen.size == picture.shapes.count(shape => shape.part == "notes")
+}
+
+test "each note's stitch is seen" (lines: Scribbles) {
+  set_time_limit(120s)
+  check_backs_are_seen(scribbles.typed(lines))
+}
+
+test "the stitches of a quick repeated note don't hide one another" {
+  check_backs_are_seen(each("c\n d-------", "         C\nD/\\"))
+}
+
+test "a quick snake under a slow one doesn't lose its stitches" {
+  check_backs_are_seen(each(" c-\nd-------", "d-------\n c-", " c/\nd-------"))
+}
+
+test "stitches are placed and seen in a crowd, and along long tunes" {
+  set_time_limit(120s)
+  text = scribbles.typed(
+    each(
+      scribbles.draw(1, snakes: 40, most_marks: 4, deepest: 8),
+      scribbles.draw(2, snakes: 5, most_marks: 60, deepest: 60),
+    )
+  )
+  check_backs(text)
+  check_backs_are_seen(text)
+}
+
 // Returns the name of each part that's painted at this point, from the back to the front.
 fn parts_at(picture: Picture, at: Point) -> List<Text> {
   picture.stack_at(at).map(i => picture.shapes[i].part)
@@ -79,7 +133,7 @@ fn check_sun(text: Str) {
   expect eyes.size == 4 * canon.voices.size
   for at in eyes {
     expect disc.covers(at)
-    expect picture.stack_at(at).last() is some(top) and top > last_gold
+    expect picture.seen_at(at) is some(top) and top > last_gold
   }
 }
 

@@ -75,12 +75,18 @@ fn Picture.paint(edit self, part: Str, colour: Str, width: F64, path: Str) {
   }
 }
 
-// Returns the positions in `shapes` of all that are painted at this point. The last one is seen.
-pub fn Picture.stack_at(self, at: Point) -> List<Int> {
+fn Picture.near(self, at: Point) -> List<Int> {
   if not (0.0 < at.x < @size.x and 0.0 < at.y < @size.y) { return [] }
-  nearby = @columns.get(column(at.x)) else return []
-  nearby.filter(i => @shapes[i].covers(at))
+  @columns.get(column(at.x)) else []
 }
+
+// Returns the positions in `shapes` of all that are painted at this point.
+pub fn Picture.stack_at(self, at: Point) -> List<Int> {
+  @near(at).filter(i => @shapes[i].covers(at))
+}
+
+// Returns the last of those, which is the one that's seen.
+pub fn Picture.seen_at(self, at: Point) -> Int? { @near(at).last_where(i => @shapes[i].covers(at)) }
 
 pub fn Shape.covers(self, at: Point) -> Bool {
   if @part == "patch" { return is_inside(@points, at) }
@@ -118,6 +124,7 @@ test "what's sewn later lies over what was sewn before" {
   picture = view(linen.svg("a trial"))
   expect picture.shapes.map(shape => shape.colour) == ["#f00", "#0f0"]
   expect picture.stack_at(point(50.0, 51.0)) == [0, 1]
+  expect picture.seen_at(point(50.0, 51.0)) == 1
   expect picture.stack_at(point(each(9.0, 35.0, 65.0), 51.0)) == [0]
   expect picture.stack_at(each(point(20.0, 53.0), point(105.0, 50.0))).is_empty()
 }
