@@ -148,11 +148,28 @@ test "so it does in a crowd, after a long wait, and from the ends of the organ" 
   )
 }
 
+test "every snake begins in a hollow of the cliff" (lines: Scribbles) {
+  set_time_limit(120s)
+  canon = score.compose(den.parse(scribbles.typed(lines)))
+  plan = Layout.new(canon)
+  picture = viewing.view(embroider(canon))
+  (rock, ice) = ("#4b5058", "#c4dbe8")
+  for i, voice in canon.voices {
+    start = point(plan.x(voice.waking.tick), plan.place(i, voice.notes[0]).y)
+    under = picture.stack_at(start).map(shape => picture.shapes[shape].colour)
+    expect under.has(rock) and under.last_where(colour => colour == rock or colour == ice) == ice
+  }
+}
+
 test "a red thread leads from the note that wakes a neighbour" {
   canon = score.compose(den.parse("c//\n      e\n g"))
   [call] = read_paths(embroider(canon), "call") else panic("expected one thread")
   struck = Layout.new(canon).place(0, canon.voices[0].notes[2])
   expect (call[0][0] - struck).length() < 0.1
+
+  // It stops within one gap of the running stitch from the sleeper's coil.
+  coil = Body.new(Layout.new(canon), 1, canon.voices[1].notes).coil_centre()
+  expect (call[call.size - 1][1] - coil).length() < 14.0
 }
 
 test "the scenery stays inside the border" {
