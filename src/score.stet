@@ -111,6 +111,8 @@ pub fn compose(snakes: Den, max_ticks: Int = Int.max_value()) -> Score {
   }
 
   proof wakings_are_heard(voices, snakes, wakings, close)
+
+  // This is the snake that the chord waited for.
   prove ready_at(voices[latest].snake, voices[latest].waking) == close
   Score { voices, close }
 }

@@ -23,15 +23,10 @@ proof fn first_call_is_sung(singer: Voice, sleeper: Snake, close: Int) {
   }
 
   (notes, tune, wakes) = (singer.notes, singer.snake.tune, singer.waking.tick)
-  prove every i in 0..notes.size - 1 {
-    is_its_note(sleeper, notes[i].pitch) == is_its_note(sleeper, tune[i % tune.size].pitch)
-  }
 
   if tune.find_where(tone => is_its_note(sleeper, tone.pitch)) is some(struck) {
     warming.first_round_is_slow(notes, tune, wakes, close, struck)
     warming.notes_are_in_order(notes, tune, wakes, close)
-    prove every i in 0..struck + 1 { i % tune.size == i }
-    prove is_its_note(sleeper, notes[struck].pitch)
   }
 }
 

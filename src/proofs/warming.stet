@@ -25,19 +25,15 @@ proof fn tone_begins(notes: [Note], tune: Tune, wakes: Int, close: Int, round: I
 
   if tone > 0 {
     tone_begins(notes, tune, wakes, close, round, tone - 1)
+
+    // The note before is this round's previous tone, and it ends before the chord could cut it.
     at = round * tune.size + tone - 1
-    prove at / tune.size == round and at % tune.size == tone - 1
-    prove beats_in(tune[..tone]) == beats_in(tune[..tone - 1]) + tune[tone - 1].beats
+    prove at / tune.size == round and at % tune.size == tone - 1  // So `is_song` gives its length.
     prove beats_in(tune[..tone]) <= beats_in(tune)
     prove ticks_before(round) * beats_in(tune) + stage_in(round).beat_ticks * beats_in(tune[..tone])
-        <= way_to_sun(tune) by {
-      cases round
-    }
-
-    prove notes[at].start < close
+      <= way_to_sun(tune)
   } else if round > 0 {
     tone_begins(notes, tune, wakes, close, round - 1, tune.size)
-    prove ticks_before(round) == ticks_before(round - 1) + stage_in(round - 1).beat_ticks
   }
 }
 
@@ -55,7 +51,6 @@ pub proof fn first_round_is_slow(notes: [Note], tune: Tune, wakes: Int, close: I
   claim tone < notes.size - 1 and notes[tone].start == wakes + slow_beat * beats_in(tune[..tone])
 
   tone_begins(notes, tune, wakes, close, 0, tone)
-  tone_begins(notes, tune, wakes, close, 1, 0)
 }
 
 pub proof fn notes_are_in_order(notes: [Note], tune: Tune, wakes: Int, close: Int) {
