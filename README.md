@@ -49,14 +49,31 @@ These are proved of the score, from which both files are made:
   short.
 - Each stage is twice as fast as the one before and an octave higher. From one repeat to the next, a
   snake never cools or skips a stage.
+- A snake wakes when the thaw reaches its depth, or earlier, one slow beat after a neighbour sings
+  its head's note in any octave. It wakes for no other reason, and sleeps through neither.
 - All the snakes begin and end their last note together, and it's a C, an E or a G.
-- Given when the thaw reaches each snake, and how long each takes to strike a neighbour's note,
-  every snake wakes at its earliest cause and no sooner. Working out those times is only tested.
+- By then every snake is fully warm, and has basked for four whole repeats. The chord falls on the
+  first slow beat that allows this.
+- A den is refused as too long just when its chord would end after the limit.
+- Looking up what a snake sings at some moment finds each note for all of its time, and no other.
 
-These are only tested:
-- Reading a den, and pointing out its mistakes. The den is never overwritten.
-- The score matches a tick-by-tick model, and every snake is fully warm before the chord.
-- The finished SVG has one back stitch for each note, at the note's time and pitch.
-- Each note's frequency is in the organ's sound, the music swells, and other readers open both files.
+It's also proved that the command writes nothing until it has read a den without a mistake and made
+a score, and that it checks each output against the den's file before it writes there.
+
+The proofs begin with the snakes as they were read, and stop at the score. They don't rule out a
+panic. All that comes before and after is only tested:
+- **The den.** Reading it, pointing out a mistake's line and column, and knowing which file it came
+  from, through links and `- < my.den` too. Drawn dens, of up to twelve snakes and sixty marks in a
+  tune, give the same score as a tick-by-tick model.
+- **The organ.** It plays each snake of twelve, and the first and last of 130. A held note is
+  unbroken.
+- **The finished WAV.** In twelve dens, which between them use every pipe, each beat of each note
+  has that note's frequency. The example grows louder in each quarter, and 38 other dens end louder
+  than they began. The limit on length is what a WAV can hold. These are measurements: in a great
+  crowd, an ear may not pick out a note that's there.
+- **The finished SVG,** read in the order that it's painted, for drawn dens and crowds of forty.
+  Each note has one back stitch, which spans its time but for the needle holes, has its middle at
+  its pitch, and isn't covered there. Every snake begins in the cliff and ends in the sun.
+- **The files.** They hold that sound and that sampler, and other readers open both.
 
 Every sample is checked for clipping as it's written.
