@@ -82,3 +82,12 @@ test "the saved files are the whole sound and the whole sampler of the den" with
     expect read_file("snakes.svg") == sampler.embroider(canon)
   })
 }
+
+test "a den that's named as an output by a slip, or is piped in, is kept" with scenarios {
+  command = each("--svg pair.den", "- --svg pair.den")
+  with_tool(() => {
+    result = run_command(command, input: "    c\nC\n")
+    expect result.exit_code == 2 and result.stdout == ""
+    expect read_file("pair.den") == "    c\nC\n"
+  })
+}
