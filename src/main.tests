@@ -1,5 +1,6 @@
 // These tests run the real main on a simulated machine.
-import server/scenarios { CommandResult, read_file, read_file_bytes, run_command }
+import server/scenarios { CommandResult, read_file, read_file_bytes, run_command, write_file }
+import ./scribbles { Scribbles }
 
 fn with_tool(scene: fn()) {
   scenarios.run(main, autostart: false, files: [("pair.den", "    c\nC\n")], scene)
@@ -89,5 +90,38 @@ test "a den that's named as an output by a slip, or is piped in, is kept" with s
     result = run_command(command, input: "    c\nC\n")
     expect result.exit_code == 2 and result.stdout == ""
     expect read_file("pair.den") == "    c\nC\n"
+  })
+}
+
+type Output = wav | svg
+
+// The den may be a draft, with anything else in the lines around its snakes.
+test "no file with a snake in it is overwritten, whichever den is played" (
+  lines: Scribbles,
+  heading: Text,
+  ending: List<u8>,
+  output: Output,
+) with scenarios {
+  kept = concat([heading.replace("\u{0}", ""), "\n", scribbles.typed(lines), ending])
+  with_tool(() => {
+    write_file("kept", kept)
+    for operand in ["-", "pair.den", ""] {
+      result = run_command("{operand} --{output.name} kept", input: "c")
+      expect result.exit_code == 2 and read_file_bytes("kept") == kept
+    }
+
+    expect read_file_bytes("snakes.wav") is none and read_file_bytes("snakes.svg") is none
+  })
+}
+
+// Samples can spell a snake by chance.
+test "an old output that isn't a den is replaced" with scenarios {
+  before = each("", "RIFF\u{0}\u{0}\nc/\n", "<svg>\n</svg>\n", "a note\n# c/\n")
+  with_tool(() => {
+    write_file("snakes.wav", before)
+    write_file("snakes.svg", before)
+    expect run_command("-", input: "c").exit_code == 0
+    expect read_file_bytes("snakes.wav")?.contains("WAVEfmt") == true
+    expect read_file("snakes.svg")?.contains("Music for Waking Snakes") == true
   })
 }

@@ -52,6 +52,19 @@ for operand in mine.den soft.den -; do
   done
 done
 
+# That goes for standard input whose file the command can't identify, too.
+check_kept() {
+  code=0
+  "$PROGRAM" - --svg mine.den > story 2> refusal || code=$?
+  test "$code" = 2
+  test "$(tail -n 1 mine.den)" = '@/'
+}
+printf 'A heading\n@/\n' > mine.den
+tail -n 1 mine.den | check_kept
+{ read -r heading; check_kept; } < mine.den
+echo '@/' > mine.den
+check_kept <> mine.den
+
 # Any other output is written, even if it's there already.
 "$PROGRAM" - < mine.den > story
 check_files snakes.wav 152 snakes.svg 1
