@@ -41,6 +41,6 @@
 - A longer piece has a wider cloth, and a crowded den has slimmer snakes.
 - Bodies may overlap, but backs never cross. A snake that would overtake one above it begins lower.
 - A tune that ends on its head's pitch may get a finer back thread, so that both stitches show.
-- An output that is the den is refused, under any name, and also after `- < my.den`. The command
-  can't know where a den in a pipe came from.
-- The same den always makes the same files. Each replaces any old file whole, the WAV first.
+- An output that is the den is refused, under any name. So is any other text file that has a snake
+  on a line of its first megabyte, and any file that can't be read to find out.
+- The same den always makes the same files. Each replaces any other old file whole, the WAV first.

@@ -63,8 +63,9 @@ a score, and that it checks each output against the den's file before it writes 
 The proofs begin with the snakes as they were read, and stop at the score. They don't rule out a
 panic. All that comes before and after is only tested:
 - **The den.** Reading it, pointing out a mistake's line and column, and knowing which file it came
-  from, through links and `- < my.den` too. Drawn dens, of up to twelve snakes and sixty marks in a
-  tune, give the same score as a tick-by-tick model.
+  from, through links and `- < my.den` too. An output with a snake in it is refused, whichever den is
+  played. Drawn dens, of up to twelve snakes and sixty marks in a tune, give the same score as a
+  tick-by-tick model.
 - **The organ.** It plays each snake of twelve, and the first and last of 130. A held note is
   unbroken.
 - **The finished WAV.** In twelve dens, which between them use every pipe, each beat of each note

@@ -73,19 +73,32 @@ fn parse_tune(marks: [Char], line: Int, indent: Size) -> Tune {
   finished + [tone]
 }
 
+// Returns none if the line is blank, or is only a comment.
+fn parse_line(whole_line: Str, line: Int) -> Snake? {
+  (written, _) = whole_line.cut('#')
+  spelling = written.trim()
+  if spelling.is_empty() { return none }
+
+  indent = written.size - written.trim_start().size
+  depth = written.bytes[..indent].sum(blank => if blank == '\t' { tab_depth } else { 1 })
+  Snake { line, depth, spelling, tune: parse_tune(spelling.char_list(), line, indent) }
+}
+
 pub fn parse(text: Str) -> Den {
   var snakes = List<Snake>()
-  for index, whole_line in text.trim_prefix("\u{feff}").lines() {
-    (written, _) = whole_line.cut('#')
-    spelling = written.trim()
-    if spelling.is_empty() { continue }
-
-    line = index + 1
-    indent = written.size - written.trim_start().size
-    depth = written.bytes[..indent].sum(blank => if blank == '\t' { tab_depth } else { 1 })
-    tune = parse_tune(spelling.char_list(), line, indent)
-    snakes.push(Snake { line, depth, spelling, tune })
+  for index, line in text.trim_prefix("\u{feff}").lines() {
+    if parse_line(line, index + 1) is some(snake) { snakes.push(snake) }
   }
 
   Den.of(snakes) else fail Mistake.no_snakes
+}
+
+// Whether any line is a snake. So a draft counts, though its other lines have mistakes.
+pub fn has_a_snake(text: Str) -> Bool {
+  for index, line in text.lines() {
+    snake = parse_line(line, index + 1) catch _ { continue }
+    if snake is not none { return true }
+  }
+
+  false
 }

@@ -34,15 +34,33 @@ fn read_den(operand: cli.FileOrDash?) -> Source {
   Source { bytes: redirected.read_all(), file: redirected.stat() }
 }
 
+// An old output may hold gigabytes, so only this much of it is searched for a snake.
+const searched_bytes = 1 << 20
+
+// Text has no zero bytes. A WAV's header does, so samples that spell a snake by chance aren't seen.
+fn holds_a_den(path: Path) -> Bool {
+  file = io.open(path)
+  (text, _) = file.reader(max_bytes: searched_bytes).read_all().cut(0)
+  den.has_a_snake(text.utf8_lossy())
+}
+
+// A den's file isn't always known, and an output may be some other den, so its contents count too.
 fn refuse_overwriting(source: Source, output: Path) {
-  claim if succeeds and source.file is some(file) {
+  claim if succeeds {
     io.stat(output) called and every io.stat(_) returned found {
-      if found is some(other) { (file.device, file.inode) != (other.device, other.inode) }
+      if found is some(other) and source.file is some(file) {
+        (file.device, file.inode) != (other.device, other.inode)
+      }
     }
   }
 
-  if source.file is some(file) and io.stat(output) is some(other) and file.is_same_file(other) {
+  other = io.stat(output) else return
+  if source.file is some(file) and file.is_same_file(other) {
     fail cli.invalid("snakes", "{output} is the den itself")
+  }
+
+  if other.kind is :file and other.size > 0 and holds_a_den(output) {
+    fail cli.invalid("snakes", "{output} holds a den, so it can't be an output")
   }
 }
 
