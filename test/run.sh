@@ -69,5 +69,12 @@ check_kept <> mine.den
 "$PROGRAM" - < mine.den > story
 check_files snakes.wav 152 snakes.svg 1
 
+# The sampler doesn't replace the sound through a link to a file that isn't there yet.
+ln -s later.wav link.svg
+code=0
+"$PROGRAM" mine.den --wav later.wav --svg link.svg > story 2> refusal || code=$?
+test "$code" = 2
+check_files later.wav 152 snakes.svg 1
+
 "$PROGRAM" --help > help
 grep -q 'Each line of DEN is a snake' help
