@@ -76,5 +76,30 @@ code=0
 test "$code" = 2
 check_files later.wav 152 snakes.svg 1
 
+# Of any two names, those for one file are refused, and the rest get a file each.
+mkdir names
+ln -s names alias
+ln -s one names/link
+ln -s link names/chain
+ln -s two names/other
+for is_there in false true; do
+  for wav in names/one alias/one names/link names/chain; do
+    for svg in names/one alias/one names/link alias/chain names/other; do
+      rm -f names/one names/two
+      if $is_there; then touch names/one names/two; fi
+      code=0
+      "$PROGRAM" mine.den --wav "$wav" --svg "$svg" > story 2> refusal || code=$?
+      if [ "$svg" = names/other ]; then
+        test "$code" = 0
+        check_files "$wav" 152 "$svg" 1
+      else
+        test "$code" = 2
+        grep -q 'need a file each' refusal
+        test ! -s names/one || cmp names/one snakes.wav
+      fi
+    done
+  done
+done
+
 "$PROGRAM" --help > help
 grep -q 'Each line of DEN is a snake' help
