@@ -44,3 +44,5 @@
 - An output that is the den is refused, under any name. So is any other text file that has a snake
   on a line of its first megabyte, and any file that can't be read to find out.
 - The same den always makes the same files. Each replaces any other old file whole, the WAV first.
+- Two outputs that are one file are refused. If that only shows once the WAV exists, as with a link
+  that led to nothing, the WAV stays.

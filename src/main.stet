@@ -64,6 +64,14 @@ fn refuse_overwriting(source: Source, output: Path) {
   }
 }
 
+fn refuse_sharing(wav_path: Path, svg_path: Path) {
+  // Unlike is_same_file, this also compares files that don't exist yet.
+  is_same_place = io.is_within(wav_path, svg_path) and io.is_within(svg_path, wav_path)
+  if is_same_place or io.is_same_file(wav_path, svg_path) {
+    fail cli.invalid("snakes", "the sound and the sampler need a file each")
+  }
+}
+
 // Nothing is written until the den has been read without a mistake, and has made a score. Nor is
 // any file written that wasn't first told apart from the den.
 claim before io.save_with(path, _, _) {
@@ -93,13 +101,11 @@ fn run() {
   svg_path: Path = options.svg?.path() else "snakes.svg"
   refuse_overwriting(source, wav_path)
   refuse_overwriting(source, svg_path)
-
-  // Unlike is_same_file, this also compares files that don't exist yet.
-  if io.is_within(wav_path, svg_path) and io.is_within(svg_path, wav_path) {
-    fail cli.invalid("snakes", "the sound and the sampler need a file each")
-  }
-
+  refuse_sharing(wav_path, svg_path)
   io.save_with(wav_path, add => wav.record(canon, add))
+
+  // Some names only show that they're one file once it exists, as when a link led to nothing.
+  refuse_sharing(wav_path, svg_path)
   io.save(svg_path, sampler.embroider(canon))
   Console.print(story.tell(canon))
 }

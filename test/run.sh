@@ -101,5 +101,10 @@ for is_there in false true; do
   done
 done
 
+ln names/one names/hard
+code=0
+"$PROGRAM" mine.den --wav names/one --svg names/hard > story 2> refusal || code=$?
+test "$code" = 2
+
 "$PROGRAM" --help > help
 grep -q 'Each line of DEN is a snake' help
