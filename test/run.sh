@@ -106,5 +106,9 @@ code=0
 "$PROGRAM" mine.den --wav names/one --svg names/hard > story 2> refusal || code=$?
 test "$code" = 2
 
+# A sampler that's sent to standard output has nothing after it.
+"$PROGRAM" mine.den --svg /dev/stdout 2> story | cat > piped.svg
+check_files snakes.wav 152 piped.svg 1
+
 "$PROGRAM" --help > help
 grep -q 'Each line of DEN is a snake' help
