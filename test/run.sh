@@ -106,9 +106,22 @@ code=0
 "$PROGRAM" mine.den --wav names/one --svg names/hard > story 2> refusal || code=$?
 test "$code" = 2
 
-# A sampler that's sent to standard output has nothing after it.
-"$PROGRAM" mine.den --svg /dev/stdout 2> story | cat > piped.svg
-check_files snakes.wav 152 piped.svg 1
+# A sampler that's sent to standard output has nothing after it, and the story isn't lost.
+"$PROGRAM" mine.den > told
+for name in /dev/stdout /dev/fd/1; do
+  "$PROGRAM" mine.den --svg "$name" 2> story | cat > piped.svg
+  cmp piped.svg snakes.svg
+  cmp story told
+done
+for name in /dev/stdout redirected.svg; do
+  "$PROGRAM" mine.den --svg "$name" 2> story > redirected.svg
+  cmp redirected.svg snakes.svg
+  cmp story told
+done
+
+# The story stays on standard output if the sampler is only thrown away.
+"$PROGRAM" mine.den --svg /dev/null 2> story > /dev/null
+test ! -s story
 
 "$PROGRAM" --help > help
 grep -q 'Each line of DEN is a snake' help
