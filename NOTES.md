@@ -46,3 +46,4 @@
 - The same den always makes the same files. Each replaces any other old file whole, the WAV first.
 - Two outputs that are one file are refused. If that only shows once the WAV exists, as with a link
   that led to nothing, the WAV stays.
+- With `--svg /dev/stdout`, who woke when is told on standard error. The sound can't go to a pipe.

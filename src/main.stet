@@ -72,6 +72,12 @@ fn refuse_sharing(wav_path: Path, svg_path: Path) {
   }
 }
 
+// A terminal or /dev/null doesn't count, since there's no file there for the story to spoil.
+fn is_standard_output(path: Path) -> Bool {
+  printed = io.stat("/dev/stdout") else return false
+  printed.kind is not :char_device and io.stat(path) is some(file) and file.is_same_file(printed)
+}
+
 // Nothing is written until the den has been read without a mistake, and has made a score. Nor is
 // any file written that wasn't first told apart from the den.
 claim before io.save_with(path, _, _) {
@@ -106,8 +112,9 @@ fn run() {
 
   // Some names only show that they're one file once it exists, as when a link led to nothing.
   refuse_sharing(wav_path, svg_path)
+  is_printed = is_standard_output(svg_path)
   io.save(svg_path, sampler.embroider(canon))
-  Console.print(story.tell(canon))
+  if is_printed { io.print_error(story.tell(canon)) } else { Console.print(story.tell(canon)) }
 }
 
 fn main() -> u8 {

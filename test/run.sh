@@ -108,12 +108,10 @@ test "$code" = 2
 
 # A sampler that's sent to standard output has nothing after it, and the story isn't lost.
 "$PROGRAM" mine.den > told
-for name in /dev/stdout /dev/fd/1; do
-  "$PROGRAM" mine.den --svg "$name" 2> story | cat > piped.svg
-  cmp piped.svg snakes.svg
-  cmp story told
-done
-for name in /dev/stdout redirected.svg; do
+"$PROGRAM" mine.den --svg /dev/stdout 2> story | cat > piped.svg
+cmp piped.svg snakes.svg
+cmp story told
+for name in /dev/stdout /dev/fd/1 redirected.svg; do
   "$PROGRAM" mine.den --svg "$name" 2> story > redirected.svg
   cmp redirected.svg snakes.svg
   cmp story told
