@@ -61,3 +61,7 @@ test "a stray character anywhere in a den is pointed out" (lines: Scribbles, row
 
   panic("the stray character was accepted")
 }
+
+test "a comment that ends with a carriage return doesn't swallow the snakes after it" {
+  expect parse("c/  # the first\r  d/\r").map(snake => copy snake.spelling) == ["c/", "d/"]
+}
