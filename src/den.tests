@@ -65,3 +65,26 @@ test "a stray character anywhere in a den is pointed out" (lines: Scribbles, row
 test "a comment that ends with a carriage return doesn't swallow the snakes after it" {
   expect parse("c/  # the first\r  d/\r").map(snake => copy snake.spelling) == ["c/", "d/"]
 }
+
+table Ending | text: Str {
+  lf         | "\n"
+  cr_lf      | "\r\n"
+  cr         | "\r"
+}
+
+test "every snake is read, with its line and depth, however lines end and whatever comments say" (
+  lines: Scribbles,
+  endings: [Ending; 7],
+  comments: [Text?; 7],
+) {
+  var text = ""
+  for i in 0..lines.size {
+    text += scribbles.typed(lines[i..i + 1]).trim_suffix("\n")
+    if comments[i] is some(comment) { text += "#{comment.replace("\n", "").replace("\r", "")}" }
+    text += endings[i].text
+  }
+
+  snakes = parse(text)
+  expect snakes == parse(scribbles.typed(lines)) and snakes.size == lines.size
+  expect has_a_snake("# a heading{endings[0].text}{text}")
+}
