@@ -29,7 +29,7 @@
 ## Other rules that a user would notice
 - The music begins when the thaw reaches the shallowest snake, so indenting every line changes
   nothing. A tab counts as four spaces.
-- Blank lines and comments don't separate neighbours.
+- Blank lines and comments don't separate neighbours. A line may end with LF, CR LF or a lone CR.
 - If the thaw and a neighbour would wake a snake on the same beat, the thaw gets the credit.
 - The chord falls on the first slow beat by which every snake has basked for four repeats. The
   snakes take C, G and E by turns, each near its own head, and the organ doubles them in the octaves

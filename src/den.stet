@@ -73,6 +73,9 @@ fn parse_tune(marks: [Char], line: Int, indent: Size) -> Tune {
   finished + [tone]
 }
 
+// A line may end with LF, CR LF or a lone CR.
+fn lines_of(text: Str) -> List<Str> { text.lines().flat_map(line => line.split('\r').list()) }
+
 // Returns none if the line is blank, or is only a comment.
 fn parse_line(whole_line: Str, line: Int) -> Snake? {
   (written, _) = whole_line.cut('#')
@@ -86,7 +89,7 @@ fn parse_line(whole_line: Str, line: Int) -> Snake? {
 
 pub fn parse(text: Str) -> Den {
   var snakes = List<Snake>()
-  for index, line in text.trim_prefix("\u{feff}").lines() {
+  for index, line in lines_of(text.trim_prefix("\u{feff}")) {
     if parse_line(line, index + 1) is some(snake) { snakes.push(snake) }
   }
 
@@ -95,7 +98,7 @@ pub fn parse(text: Str) -> Den {
 
 // Whether any line is a snake. So a draft counts, though its other lines have mistakes.
 pub fn has_a_snake(text: Str) -> Bool {
-  for index, line in text.lines() {
+  for index, line in lines_of(text) {
     snake = parse_line(line, index + 1) catch _ { continue }
     if snake is not none { return true }
   }
