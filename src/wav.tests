@@ -138,3 +138,8 @@ test "a drawn den swells, and all its notes are heard" {
   check_swells(text)
   check_notes_are_heard(text)
 }
+
+test "six snakes that set out from one note end louder than they began" {
+  set_time_limit(120s)
+  check_swells([`G//-\/`, `G-/\-`, `G-/-/\-`, `G-/\\`, `G\/\/`, `G-//`].join("\n"))
+}
