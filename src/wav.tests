@@ -143,3 +143,12 @@ test "six snakes that set out from one note end louder than they began" {
   set_time_limit(120s)
   check_swells([`G//-\/`, `G-/\-`, `G-/-/\-`, `G-/\\`, `G\/\/`, `G-//`].join("\n"))
 }
+
+// The loudest opening is a unison, and the softest ending is one in which its snakes have
+// scattered.
+test "a drawn den swells even if all its snakes begin together, on any one note" {
+  set_time_limit(120s)
+  head = each(0..10)
+  lines = scribbles.draw(u64(head), snakes: 4 + 2 * head, most_marks: 3, deepest: 0)
+  check_swells(scribbles.typed(lines.map(line => scribbles.Scribble { ..line, head })))
+}
