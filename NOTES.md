@@ -37,6 +37,7 @@
 - A tune is refused if it would fall below C0 when frozen or rise above C9 when warm. That's the
   compass of a great organ, and it keeps every note audible.
 - A piece is refused if it's too long for a WAV, which holds about six and three quarter hours.
+- An opening that wouldn't be 2 dB softer than the ending, such as a unison, is softened until it is.
 - Every piece has the same peak level, so the larger the crowd, the softer its first groan.
 - A longer piece has a wider cloth, and a crowded den has slimmer snakes.
 - Bodies may overlap, but backs never cross. A snake that would overtake one above it begins lower.

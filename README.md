@@ -69,7 +69,7 @@ panic. All that comes before and after is only tested:
 - **The organ.** It plays each snake of twelve, and the first and last of 130. A held note is
   unbroken.
 - **The finished WAV.** In twelve dens, which between them use every pipe, each beat of each note
-  has that note's frequency. The example grows louder in each quarter, and 38 other dens end louder
+  has that note's frequency. The example grows louder in each quarter, and 49 other dens end louder
   than they began. The limit on length is what a WAV can hold. These are measurements: in a great
   crowd, an ear may not pick out a note that's there.
 - **The finished SVG,** read in the order that it's painted, for drawn dens and crowds of forty.

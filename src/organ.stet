@@ -124,8 +124,7 @@ pub fn Organ.play(self, score: Score, tick: Int) -> List<Frame> {
   frames
 }
 
-// The swell box opens steadily through the whole piece. It has to outweigh the cave, which favours
-// some pitches, and a unison, which is louder than the same snakes in a chord.
+// The swell box opens steadily through the whole piece.
 fn swell(score: Score, frame: Int) -> F64 {
   0.4 + 0.6 * F64(frame) / F64(score.end() * frames_per_tick)
 }

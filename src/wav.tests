@@ -2,7 +2,6 @@ import math { tau }
 import ./den
 import ./scale
 import ./scribbles
-import ./warming { slow_beat }
 
 const example: Str = embed "../examples/narcisse.den"
 
@@ -24,8 +23,9 @@ test "the header gives the file's true size" {
   expect file[36..40] == "data".bytes and file.le32(40) == u32(file.size - 44)
 }
 
+// The last den's opening has to be softened.
 test "one snake or a crowd peaks at nine tenths, and the echo dies before the end" {
-  sound = samples(recorded("@\n".repeat(each(1, 9))))
+  sound = samples(recorded(each("@", "@\n".repeat(9), "G/\nG-")))
   expect sound.map(sample => sample.abs()).max() == 29_490
   expect sound.last_items(200).all(sample => sample.abs() < 8)
 }
@@ -121,7 +121,7 @@ fn check_swells(text: Str) {
   canon = score.compose(den.parse(text))
   file = recorded(text)
   opening = level(channels(file, 0, slow_beat))
-  expect level(channels(file, canon.close - slow_beat, canon.close)) > opening
+  expect level(channels(file, canon.close - slow_beat, canon.close)) > 1.2 * opening
   expect level(channels(file, canon.close, canon.end())) > 1.2 * opening
 }
 
