@@ -182,3 +182,14 @@ test "the scenery stays inside the border" {
     expect points.all(at => 80.0 < at.x < width - 80.0 and 80.0 < at.y < layout.height - 80.0)
   }
 }
+
+fn check_faces_are_seen(text: Str) {
+  picture = viewing.view(embroider(score.compose(den.parse(text))))
+  for i, shape in picture.shapes {
+    if shape.part == "eye" and shape.colour == "#14100c" {
+      expect picture.seen_at(shape.points[0]) == i
+    }
+  }
+}
+
+test "a head doesn't hide the face of the snake above it" { check_faces_are_seen("c\n c\n  c") }
