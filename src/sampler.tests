@@ -193,3 +193,13 @@ fn check_faces_are_seen(text: Str) {
 }
 
 test "a head doesn't hide the face of the snake above it" { check_faces_are_seen("c\n c\n  c") }
+
+test "both eyes of every snake are seen" (lines: Scribbles) {
+  set_time_limit(120s)
+  check_faces_are_seen(scribbles.typed(lines))
+}
+
+test "so they are in a crowd" {
+  set_time_limit(120s)
+  check_faces_are_seen(scribbles.typed(scribbles.draw(3, snakes: 40, most_marks: 1, deepest: 8)))
+}
