@@ -40,7 +40,8 @@
 - An opening that wouldn't be 2 dB softer than the ending, such as a unison, is softened until it is.
 - Every piece has the same peak level, so the larger the crowd, the softer its first groan.
 - A longer piece has a wider cloth, and a crowded den has slimmer snakes.
-- Bodies may overlap, but backs never cross. A snake that would overtake one above it begins lower.
+- Bodies may overlap, but backs never cross, and no head hides a face. A snake that would overtake
+  or crowd one above it begins lower.
 - A tune that ends on its head's pitch may get a finer back thread, so that both stitches show.
 - An output that is the den is refused, under any name. So is any other text file that has a snake
   on a line of its first megabyte, and any file that can't be read to find out.

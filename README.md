@@ -74,7 +74,8 @@ panic. All that comes before and after is only tested:
   crowd, an ear may not pick out a note that's there.
 - **The finished SVG,** read in the order that it's painted, for drawn dens and crowds of forty.
   Each note has one back stitch, which spans its time but for the needle holes, has its middle at
-  its pitch, and isn't covered there. Every snake begins in the cliff and ends in the sun.
+  its pitch, and isn't covered there. Every snake begins in the cliff and ends in the sun, with both
+  eyes showing.
 - **The files.** They hold that sound and that sampler, and other readers open both.
 
 Every sample is checked for clipping as it's written.

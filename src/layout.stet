@@ -16,6 +16,7 @@ const narrowest_tick = 7.5
 const narrowest_score = 2400.0
 const tallest_step = 24.0
 const steps_between_lanes = 5
+const steps_between_heads = 4
 const steps_climbed = Stage.basking.octaves_up * scale.steps_per_octave
 
 pub data Layout {
@@ -37,15 +38,17 @@ fn curve_range(notes: [Note], at: Size) -> (Int, Int) {
 
 // Returns each voice's baseline and the height of all the lanes, in steps down from the top. If a
 // snake would overtake one above it, its lane is lowered until their backs are a step apart, since
-// one's stitches would hide the other's.
+// one's stitches would hide the other's. Their heads are kept further apart, for their faces' sake.
 fn stack_lanes(score: Score) -> (List<Int>, Int) {
   voices = score.voices
   var baselines = List.filled(voices.size, 0), lane_top = 0
   var free_from = List.filled(score.end(), 0)  // At each tick, the step below the backs so far.
+  var next_head = 0                            // The highest step that's free for a head.
   for i in List.filled_by(voices.size, at => at).sorted_by(at => voices[at].snake.depth) {
     notes = voices[i].notes
     (low, high) = lowest_and_highest(voices[i])
-    var baseline = lane_top + high + steps_climbed
+    chord_pitch = notes[notes.size - 1].pitch
+    var baseline = max(lane_top + high + steps_climbed, next_head + chord_pitch)
     for at, note in notes {
       (_, crest) = curve_range(notes, at)
       for tick in note.start..note.end { baseline = max(baseline, free_from[tick] + crest) }
@@ -57,6 +60,7 @@ fn stack_lanes(score: Score) -> (List<Int>, Int) {
     }
 
     baselines[i] = baseline
+    next_head = baseline - chord_pitch + steps_between_heads
     lane_top = baseline - low - steps_climbed + steps_between_lanes
   }
 
