@@ -3,6 +3,9 @@ import ./den
 import ./scribbles { Scribbles }
 import ./viewing { Picture }
 
+const rock = "#4b5058"
+const ice = "#c4dbe8"
+
 // Returns the stitches of each path that's named `part`.
 fn read_paths(svg: Str, part: Str) -> List<List<Stitch>> {
   svg.lines().filter(line => line.starts_with("<defs><path id=\"{part}-")).map(line => {
@@ -134,7 +137,14 @@ fn check_sun(text: Str) {
   for at in eyes {
     expect disc.covers(at)
     expect picture.seen_at(at) is some(top) and top > last_gold
+
+    // The cliff is sewn over the sun, and mustn't reach this far.
+    expect not picture.stack_at(at).any(under => picture.shapes[under].colour == rock)
   }
+}
+
+test "snakes that wake just before the chord get clear of the cliff" {
+  check_sun("c\n" + "{" ".repeat(20)}d\n".repeat(40))
 }
 
 test "every snake ends in the sun" (lines: Scribbles) {
@@ -153,7 +163,6 @@ test "every snake begins in a hollow of the cliff" (lines: Scribbles) {
   canon = score.compose(den.parse(scribbles.typed(lines)))
   plan = Layout.new(canon)
   picture = viewing.view(embroider(canon))
-  (rock, ice) = ("#4b5058", "#c4dbe8")
   for i, voice in canon.voices {
     start = point(plan.x(voice.waking.tick), plan.place(i, voice.notes[0]).y)
     under = picture.stack_at(start).map(shape => picture.shapes[shape].colour)
