@@ -12,6 +12,12 @@
 - **Must the music grow louder all the way?** Here it has to end louder than it began, both just
   before the chord and in it. It may dip on the way, since the cave favours some pitches, and snakes
   that bask in unison can be louder than the chord that they then spread into.
+- **Must each note stand out on every beat?** Here each is played, but the echo or a lower snake's
+  overtone can thin its fundamental for a beat. Preventing that would take a plainer, drier organ.
+- **Should `C#//` be refused?** Here `#` begins a comment anywhere, so a musician's C sharp is a lone
+  `C`, and the rest of its tune is dropped. Asking for a space before a comment would point that out.
+- **Should a huge piece get a plainer sampler?** Here it doesn't. A thousand snakes make an SVG of
+  about 160 MB, and the longest wait one of 600 MB, which takes 2 GB of memory.
 
 ## Rules that must always hold
 1. My tune keeps its shape at every speed. Each stage plays the same steps in the same rhythm, twice

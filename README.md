@@ -10,7 +10,7 @@ Build it with `stet build`, and then:
     printf '%s\n' '@//-\' '    e\\/' | tmp/main -
 
 It prints who woke when, and why. It exits with 1 for a den that can't be played, and with 2 for a
-wrong option or a file that can't be read or written.
+wrong option or a file that can't be read or written. It won't write over a file that holds a den.
 
 ## Writing a den
 Each line is a snake. This is the bundled example:
@@ -51,14 +51,15 @@ These are proved of the score, from which both files are made:
   snake never cools or skips a stage.
 - A snake wakes when the thaw reaches its depth, or earlier, one slow beat after a neighbour sings
   its head's note in any octave. It wakes for no other reason, and sleeps through neither.
-- All the snakes begin and end their last note together, and it's a C, an E or a G.
+- All the snakes begin and end their last note together, and it's a C, an E or a G. That three
+  snakes make the whole chord, each near its own head, is only tested.
 - By then every snake is fully warm, and has basked for four whole repeats. The chord falls on the
   first slow beat that allows this.
 - A den is refused as too long just when its chord would end after the limit.
 - Looking up what a snake sings at some moment finds each note for all of its time, and no other.
 
 It's also proved that the command writes nothing until it has read a den without a mistake and made
-a score, and that it checks each output against the den's file before it writes there.
+a score. If it knows which file the den is in, it checks each output against that before it writes.
 
 The proofs begin with the snakes as they were read, and stop at the score. They don't rule out a
 panic. All that comes before and after is only tested:
@@ -76,6 +77,7 @@ panic. All that comes before and after is only tested:
   Each note has one back stitch, which spans its time but for the needle holes, has its middle at
   its pitch, and isn't covered there. Every snake begins in the cliff and ends in the sun, with both
   eyes showing.
-- **The files.** They hold that sound and that sampler, and other readers open both.
+- **The files.** They hold that sound and that sampler, and other readers open both. Two names for
+  one file are refused, and a sampler on standard output has nothing after it.
 
 Every sample is checked for clipping as it's written.
