@@ -14,8 +14,9 @@
   that bask in unison can be louder than the chord that they then spread into.
 - **Must each note stand out on every beat?** Here each is played, but the echo or a lower snake's
   overtone can thin its fundamental for a beat. Preventing that would take a plainer, drier organ.
-- **Should `C#//` be refused?** Here `#` begins a comment anywhere, so a musician's C sharp is a lone
-  `C`, and the rest of its tune is dropped. Asking for a space before a comment would point that out.
+- **Should `C#//` be refused?** Here `#` begins a comment anywhere, so a musician's C sharp is a
+  lone `C`, and the rest of its tune is dropped. Asking for a space before a comment would point
+  that out.
 - **Should a huge piece get a plainer sampler?** Here it doesn't. A thousand snakes make an SVG of
   about 160 MB, and the longest wait one of 600 MB, which takes 2 GB of memory.
 
@@ -43,7 +44,8 @@
 - A tune is refused if it would fall below C0 when frozen or rise above C9 when warm. That's the
   compass of a great organ, and it keeps every note audible.
 - A piece is refused if it's too long for a WAV, which holds about six and three quarter hours.
-- An opening that wouldn't be 2 dB softer than the ending, such as a unison, is softened until it is.
+- An opening that wouldn't be 2 dB softer than the ending, such as a unison, is softened until it
+  is.
 - Every piece has the same peak level, so the larger the crowd, the softer its first groan.
 - A longer piece has a wider cloth, and a crowded den has slimmer snakes.
 - Bodies may overlap, but backs never cross, and no head hides a face. A snake that would overtake

@@ -64,8 +64,8 @@ a score. If it knows which file the den is in, it checks each output against tha
 The proofs begin with the snakes as they were read, and stop at the score. They don't rule out a
 panic. All that comes before and after is only tested:
 - **The den.** Reading it, pointing out a mistake's line and column, and knowing which file it came
-  from, through links and `- < my.den` too. An output with a snake in it is refused, whichever den is
-  played. Drawn dens, of up to twelve snakes and sixty marks in a tune, give the same score as a
+  from, through links and `- < my.den` too. An output with a snake in it is refused, whichever den
+  is played. Drawn dens, of up to twelve snakes and sixty marks in a tune, give the same score as a
   tick-by-tick model.
 - **The organ.** It plays each snake of twelve, and the first and last of 130. A held note is
   unbroken.
