@@ -88,3 +88,13 @@ test "every snake is read, with its line and depth, however lines end and whatev
   expect snakes == parse(scribbles.typed(lines)) and snakes.size == lines.size
   expect has_a_snake("# a heading{endings[0].text}{text}")
 }
+
+test "a # that touches a head or a mark is a mistake, unless there's an earlier one" {
+  expect parse("C#//") fails Mistake.at(1, 2, _)
+  expect parse("e/# hi") fails Mistake.at(1, 3, _)
+  expect parse("G//-\n\n  e/# hi\n") fails Mistake.at(3, 5, _)
+  expect parse("C#// # a comment") fails Mistake.at(1, 2, _)
+  expect parse("F#/") fails Mistake.at(1, 1, :bad_head)
+  expect parse("Cx#\nC#") fails Mistake.at(1, 2, :bad_mark)
+  expect parse(`C\\\\\\#`) fails Mistake.at(1, 7, :too_low)
+}

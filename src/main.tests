@@ -125,3 +125,45 @@ test "an old output that isn't a den is replaced" with scenarios {
     expect read_file("snakes.svg")?.contains("Music for Waking Snakes") == true
   })
 }
+
+test "a sharp is pointed out, and nothing is written" with scenarios {
+  with_tool(() => {
+    expect run_command("-", input: "C#//\n") == CommandResult {
+      exit_code: 1,
+      stderr: "snakes: line 1, column 2: the scale has no sharps, and a comment needs a space before it\n",
+    }
+
+    expect read_file_bytes("snakes.wav") is none and read_file("snakes.svg") is none
+  })
+}
+
+test "a comment begins its line or follows a blank, and anything goes in it" with scenarios {
+  with_tool(() => {
+    write_file(
+      "my.den",
+      "#no space, and C#// in here\nG//- # two # signs\n  e\\\\/\t#after a tab\n    #indented\n    d/ #\n",
+    )
+    expect run_command("my.den") == CommandResult {
+      stdout: """
+        0:00  line 2  G//-  wakes with the thaw
+        0:05  line 3  e\\\\/  wakes with the thaw
+        0:10  line 5  d/  wakes with the thaw
+        0:33  all reach the sun
+
+        """,
+    }
+  })
+}
+
+test "a den whose comment needs a space can't be played, but is still kept" with scenarios {
+  with_tool(() => {
+    write_file("old.den", "e/# my tune\n")
+    as_output = run_command("- --svg old.den", input: "C/\n")
+    expect as_output.exit_code == 2 and as_output.stdout == ""
+    expect as_output.stderr.contains("\"old.den\" holds a den")
+
+    played = run_command("old.den")
+    expect played.exit_code == 1 and played.stdout == ""
+    expect played.stderr.contains("line 1, column 3")
+  })
+}
