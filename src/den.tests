@@ -1,4 +1,4 @@
-import ./scribbles { Scribbles }
+import ./scribbles { Scribble, Scribbles }
 
 fn tones(text: Str) -> List<(Int, Int)> {
   parse(text)[0].tune.map(tone => (Int(tone.pitch), Int(tone.beats)))
@@ -97,4 +97,43 @@ test "a # that touches a head or a mark is a mistake, unless there's an earlier 
   expect parse("F#/") fails Mistake.at(1, 1, :bad_head)
   expect parse("Cx#\nC#") fails Mistake.at(1, 2, :bad_mark)
   expect parse(`C\\\\\\#`) fails Mistake.at(1, 7, :too_low)
+}
+
+// A blank or the end of a line ends the snake, so those keys aren't typed into it.
+test "any key that's typed into a snake is played, or is pointed out where it is" (
+  lines: Scribbles,
+  row: u8,
+  place: u8,
+) {
+  line = Int(row) % lines.size
+  Scribble { depth, marks, .. } = lines[line]
+  before = depth + 1 + Int(place) % (marks.size + 1)
+  for code in 0..128 {
+    key = u8(code)
+    if key is ' ' | '\t' | '\n' | '\r' | 0x0c { continue }
+
+    var text = scribbles.typed(lines)
+    text.insert(scribbles.typed(lines[..line]).size + before, "{Char(key)}")
+    snakes = parse(text) catch mistake {
+      // One more rise or fall can take a later note out of the organ's compass.
+      if key is '/' | '\\' {
+        expect mistake is :at(at_line, column, :too_high | :too_low)
+          and at_line == line + 1
+          and column > before
+      } else {
+        expect mistake is :at(at_line, column, _) and (at_line, column) == (line + 1, before + 1)
+      }
+
+      continue
+    }
+
+    expect snakes[line].beats() == marks.size + 2
+  }
+}
+
+test "a snake with a # and anything else after it still marks its file as a den" (
+  snake: Scribble,
+  after: Text,
+) {
+  expect has_a_snake("{scribbles.typed([snake]).trim_end()}#{after}")
 }
