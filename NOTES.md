@@ -14,9 +14,6 @@
   that bask in unison can be louder than the chord that they then spread into.
 - **Must each note stand out on every beat?** Here each is played, but the echo or a lower snake's
   overtone can thin its fundamental for a beat. Preventing that would take a plainer, drier organ.
-- **Should `C#//` be refused?** Here `#` begins a comment anywhere, so a musician's C sharp is a
-  lone `C`, and the rest of its tune is dropped. Asking for a space before a comment would point
-  that out.
 - **Should a huge piece get a plainer sampler?** Here it doesn't. A thousand snakes make an SVG of
   about 160 MB, and the longest wait one of 600 MB, which takes 2 GB of memory.
 
@@ -32,6 +29,8 @@
 5. The music swells, and never clips.
 6. A mistake in my den is pointed out by line and column, and nothing is written. My den is never
    overwritten.
+7. Nothing that I type as part of a snake is silently dropped. It's played, or it's pointed out by
+   line and column.
 
 ## Other rules that a user would notice
 - The music begins when the thaw reaches the shallowest snake, so indenting every line changes
@@ -52,7 +51,8 @@
   or crowd one above it begins lower.
 - A tune that ends on its head's pitch may get a finer back thread, so that both stitches show.
 - An output that is the den is refused, under any name. So is any other text file that has a snake
-  on a line of its first megabyte, and any file that can't be read to find out.
+  on a line of its first megabyte, even one that a `#` touches, and any file that can't be read to
+  find out.
 - The same den always makes the same files. Each replaces any other old file whole, the WAV first.
 - Two outputs that are one file are refused. If that only shows once the WAV exists, as with a link
   that led to nothing, the WAV stays.

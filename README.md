@@ -29,7 +29,7 @@ Each line is a snake. This is the bundled example:
 | `/` and `\` | a note one step higher or lower |
 | `-` | holding the note for another beat |
 | an indent | burying the snake. The thaw takes one slow beat, 2.56 seconds, to sink one space |
-| `#` | a comment, to the end of the line |
+| `#` | a comment, to the end of the line. It begins the line, or follows a space or a tab. The scale has no sharps, so `C#` is a mistake |
 
 A snake sings its tune once frozen, once stirring, twice crawling and four times gliding, and then
 basks until the closing chord of C major. Each stage is twice as fast as the last, and an octave
@@ -64,9 +64,9 @@ a score. If it knows which file the den is in, it checks each output against tha
 The proofs begin with the snakes as they were read, and stop at the score. They don't rule out a
 panic. All that comes before and after is only tested:
 - **The den.** Reading it, pointing out a mistake's line and column, and knowing which file it came
-  from, through links and `- < my.den` too. An output with a snake in it is refused, whichever den
-  is played. Drawn dens, of up to twelve snakes and sixty marks in a tune, give the same score as a
-  tick-by-tick model.
+  from, through links and `- < my.den` too. Each ASCII key that's typed into a snake is played or
+  pointed out. An output with a snake in it is refused, whichever den is played. Drawn dens, of up
+  to twelve snakes and sixty marks in a tune, give the same score as a tick-by-tick model.
 - **The organ.** It plays each snake of twelve, and the first and last of 130. A held note is
   unbroken.
 - **The finished WAV.** In twelve dens, which between them use every pipe, each beat of each note

@@ -21,6 +21,7 @@ pub type Den = List<Snake> where it.size > 0
 pub table Slip | advice: LogLine {
   bad_head     | "a snake begins with a head: @, or one of C D E G A c d e g a"
   bad_mark     | "a scale is / to rise, \\ to fall or - to hold"
+  sharp        | "the scale has no sharps, and a comment needs a space before it"
   too_low      | "the tune falls below the organ's lowest pipe"
   too_high     | "once it's warm, the tune would rise above the organ's highest pipe"
 }
@@ -63,6 +64,7 @@ fn parse_tune(marks: [Char], line: Int, indent: Size) -> Tune {
         tone.beats += 1
         continue
       }
+      '#' => fail Mistake.at(line, column, :sharp)
       else => fail Mistake.at(line, column, :bad_mark)
     }
 
@@ -76,9 +78,17 @@ fn parse_tune(marks: [Char], line: Int, indent: Size) -> Tune {
 // A line may end with LF, CR LF or a lone CR.
 fn lines_of(text: Str) -> List<Str> { text.lines().flat_map(line => line.split('\r').list()) }
 
-// Returns none if the line is blank, or is only a comment.
-fn parse_line(whole_line: Str, line: Int) -> Snake? {
-  (written, _) = whole_line.cut('#')
+// A # begins a comment only at the start of its line, or after a space or a tab.
+fn without_comment(line: Str) -> Str {
+  for at, byte in line.bytes {
+    if byte == '#' and (at == 0 or line[at - 1] is ' ' | '\t') { return line[..at] }
+  }
+
+  line
+}
+
+// `written` is a line without its comment. Returns none if it's blank.
+fn parse_line(written: Str, line: Int) -> Snake? {
   spelling = written.trim()
   if spelling.is_empty() { return none }
 
@@ -90,16 +100,18 @@ fn parse_line(whole_line: Str, line: Int) -> Snake? {
 pub fn parse(text: Str) -> Den {
   var snakes = List<Snake>()
   for index, line in lines_of(text.trim_prefix("\u{feff}")) {
-    if parse_line(line, index + 1) is some(snake) { snakes.push(snake) }
+    if parse_line(without_comment(line), index + 1) is some(snake) { snakes.push(snake) }
   }
 
   Den.of(snakes) else fail Mistake.no_snakes
 }
 
-// Whether any line is a snake. So a draft counts, though its other lines have mistakes.
+// Whether any line is a snake, up to its first #. So a draft counts, though its other lines have
+// mistakes, or its comment lacks a space.
 pub fn has_a_snake(text: Str) -> Bool {
   for index, line in lines_of(text) {
-    snake = parse_line(line, index + 1) catch _ { continue }
+    (written, _) = line.cut('#')
+    snake = parse_line(written, index + 1) catch _ { continue }
     if snake is not none { return true }
   }
 

@@ -80,7 +80,11 @@ test "every snake is read, with its line and depth, however lines end and whatev
   var text = ""
   for i in 0..lines.size {
     text += scribbles.typed(lines[i..i + 1]).trim_suffix("\n")
-    if comments[i] is some(comment) { text += "#{comment.replace("\n", "").replace("\r", "")}" }
+    if comments[i] is some(comment) {
+      text += if i % 2 == 0 { " #" } else { "\t#" }
+      text += comment.replace("\n", "").replace("\r", "")
+    }
+
     text += endings[i].text
   }
 
@@ -90,10 +94,10 @@ test "every snake is read, with its line and depth, however lines end and whatev
 }
 
 test "a # that touches a head or a mark is a mistake, unless there's an earlier one" {
-  expect parse("C#//") fails Mistake.at(1, 2, _)
-  expect parse("e/# hi") fails Mistake.at(1, 3, _)
-  expect parse("G//-\n\n  e/# hi\n") fails Mistake.at(3, 5, _)
-  expect parse("C#// # a comment") fails Mistake.at(1, 2, _)
+  expect parse("C#//") fails Mistake.at(1, 2, :sharp)
+  expect parse("e/# hi") fails Mistake.at(1, 3, :sharp)
+  expect parse("G//-\n\n  e/# hi\n") fails Mistake.at(3, 5, :sharp)
+  expect parse("C#// # a comment") fails Mistake.at(1, 2, :sharp)
   expect parse("F#/") fails Mistake.at(1, 1, :bad_head)
   expect parse("Cx#\nC#") fails Mistake.at(1, 2, :bad_mark)
   expect parse(`C\\\\\\#`) fails Mistake.at(1, 7, :too_low)
@@ -115,15 +119,11 @@ test "any key that's typed into a snake is played, or is pointed out where it is
     var text = scribbles.typed(lines)
     text.insert(scribbles.typed(lines[..line]).size + before, "{Char(key)}")
     snakes = parse(text) catch mistake {
-      // One more rise or fall can take a later note out of the organ's compass.
-      if key is '/' | '\\' {
-        expect mistake is :at(at_line, column, :too_high | :too_low)
-          and at_line == line + 1
-          and column > before
-      } else {
-        expect mistake is :at(at_line, column, _) and (at_line, column) == (line + 1, before + 1)
-      }
+      :at(at_line, column, slip) = mistake else panic("the den has snakes")
 
+      // One more rise or fall can take a later note out of the organ's compass.
+      is_later_note = key is '/' | '\\' and slip is :too_high | :too_low and column > before
+      expect at_line == line + 1 and (column == before + 1 or is_later_note)
       continue
     }
 
