@@ -167,3 +167,13 @@ test "a den whose comment needs a space can't be played, but is still kept" with
     expect played.stderr.contains("line 1, column 3")
   })
 }
+
+// A tool that adds a byte-order mark may not notice that there's one already.
+test "a den that begins with two byte-order marks is kept" with scenarios {
+  marked = "\u{feff}\u{feff}c/\n"
+  with_tool(() => {
+    write_file("marked.den", marked)
+    expect run_command("- --svg marked.den", input: marked).exit_code == 2
+    expect read_file("marked.den") == marked
+  })
+}
