@@ -137,3 +137,16 @@ test "a snake with a # and anything else after it still marks its file as a den"
 ) {
   expect has_a_snake("{scribbles.typed([snake]).trim_end()}#{after}")
 }
+
+test "any text that can be played is known for a den" (snake: Scribble) {
+  pieces = ["", "\u{feff}", " ", "\t", "\u{c}", "\r", "\n", "#"]
+  for first in pieces {
+    for second in pieces {
+      for third in pieces {
+        text = "{first}{second}{third}{scribbles.typed([snake])}"
+        _ = parse(text) catch _ { continue }
+        expect has_a_snake(text)
+      }
+    }
+  }
+}
