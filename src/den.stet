@@ -76,7 +76,9 @@ fn parse_tune(marks: [Char], line: Int, indent: Size) -> Tune {
 }
 
 // A line may end with LF, CR LF or a lone CR.
-fn lines_of(text: Str) -> List<Str> { text.lines().flat_map(line => line.split('\r').list()) }
+fn lines_of(text: Str) -> List<Str> {
+  text.trim_prefix("\u{feff}").lines().flat_map(line => line.split('\r').list())
+}
 
 // A # begins a comment only at the start of its line, or after a space or a tab.
 fn without_comment(line: Str) -> Str {
@@ -99,7 +101,7 @@ fn parse_line(written: Str, line: Int) -> Snake? {
 
 pub fn parse(text: Str) -> Den {
   var snakes = List<Snake>()
-  for index, line in lines_of(text.trim_prefix("\u{feff}")) {
+  for index, line in lines_of(text) {
     if parse_line(without_comment(line), index + 1) is some(snake) { snakes.push(snake) }
   }
 
