@@ -177,3 +177,22 @@ test "a den that begins with two byte-order marks is kept" with scenarios {
     expect read_file("marked.den") == marked
   })
 }
+
+test "a sampler that can't be saved doesn't cost the old sound" with scenarios {
+  with_tool(() => {
+    expect run_command("pair.den").exit_code == 0
+    sound = read_file_bytes("snakes.wav")
+    expect run_command("- --svg nodir/a.svg", input: "G/\\\n")
+      == CommandResult { exit_code: 2, stderr: "snakes: \"nodir/a.svg\": no such file or folder\n" }
+    is_kept = read_file_bytes("snakes.wav") == sound
+    expect is_kept
+  })
+}
+
+test "a sampler that can't be saved leaves no new sound" with scenarios {
+  with_tool(() => {
+    expect run_command("- --wav new.wav --svg nodir/a.svg", input: "G/\\\n").exit_code == 2
+    expect run_command("new.wav")
+      == CommandResult { exit_code: 2, stderr: "snakes: \"new.wav\": no such file or folder\n" }
+  })
+}
