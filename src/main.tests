@@ -1,4 +1,5 @@
 // These tests run the real main on a simulated machine.
+import file_details
 import server/scenarios { CommandResult, read_file, read_file_bytes, run_command, write_file }
 import ./scribbles { Scribbles }
 
@@ -194,5 +195,61 @@ test "a sampler that can't be saved leaves no new sound" with scenarios {
     expect run_command("- --wav new.wav --svg nodir/a.svg", input: "G/\\\n").exit_code == 2
     expect run_command("new.wav")
       == CommandResult { exit_code: 2, stderr: "snakes: \"new.wav\": no such file or folder\n" }
+  })
+}
+
+table Unsavable    | path: Str {
+  missing_folder   | "nodir/a"
+  file_as_folder   | "old/a"
+  folder           | "folder"
+  folder_slash     | "folder/"
+  missing_slash    | "nodir/"
+  working_folder   | "."
+  read_only_file   | "read-only"
+  in_locked_folder | "locked/old"
+  new_in_locked    | "locked/new"
+  link_to_folder   | "to-folder"
+  link_to_nowhere  | "to-nowhere"
+  missing_in_dev   | "/dev/nodir/a"
+  folder_in_dev    | "/dev/folder"
+  read_only_device | "/dev/read-only"
+  new_in_sys       | "/sys/a"
+}
+
+fn lay_obstacles() {
+  for path in ["old", "folder/old", "read-only", "locked/old", "/dev/folder/a", "/dev/read-only"] {
+    write_file(path, "an old output")
+  }
+
+  scenarios.main_host().run_function(() => {
+    file_details.chmod("read-only", 0o444)
+    file_details.chmod("/dev/read-only", 0o444)
+    file_details.chmod("locked", 0o555)
+    file_details.make_symlink("folder", "to-folder")
+    file_details.make_symlink("nodir/a", "to-nowhere")
+  })
+}
+
+fn every_file() -> Map<Text, List<u8>> { scenarios.main_host().edit_disk(disk => copy disk.files) }
+
+test "if either output can't be saved, it's named, and no file changes or appears" with scenarios {
+  bad = each(Unsavable.all).path
+  (bad_option, other_option) = each(("--wav", "--svg"), ("--svg", "--wav"))
+  with_tool(() => {
+    lay_obstacles()
+    before = every_file()
+    for other in ["old", "new"] {
+      result = run_command("- {bad_option} {bad} {other_option} {other}", input: "c")
+      expect result.exit_code == 2 and result.stdout == "" and result.stderr.contains(bad)
+      is_unchanged = every_file() == before
+      expect is_unchanged
+    }
+  })
+}
+
+test "if neither output can be saved, the sound is named" with scenarios {
+  with_tool(() => {
+    expect run_command("pair.den --wav no/a --svg nor/b")
+      == CommandResult { exit_code: 2, stderr: "snakes: \"no/a\": no such file or folder\n" }
   })
 }

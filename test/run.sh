@@ -121,5 +121,44 @@ done
 "$PROGRAM" mine.den --svg /dev/null 2> story > /dev/null
 test ! -s story
 
+# The sound may be thrown away too, and a sampler is added to whatever standard output has.
+echo 'A heading' > log
+"$PROGRAM" mine.den --wav /dev/null --svg /dev/stdout >> log 2> story
+{ echo 'A heading'; cat snakes.svg; } | cmp - log
+
+# If either output can't be saved, nothing is printed, and no file changes or appears.
+mkdir -p pair/folder
+cp snakes.wav snakes.svg pair
+ln -s nodir/a pair/lost
+ls -AR pair > listed
+echo 'G' > other.den
+check_refused() {
+  code=0
+  "$PROGRAM" - "$@" < other.den > story 2> refusal || code=$?
+  test "$code" = 2
+  grep -qF "$bad" refusal
+  test ! -s story
+  cmp pair/snakes.wav snakes.wav
+  cmp pair/snakes.svg snakes.svg
+  ls -AR pair | cmp - listed
+}
+for bad in pair/nodir/a pair/folder pair/folder/ pair/snakes.wav/a pair/lost /dev/nodir/a; do
+  for wav in pair/snakes.wav pair/new /dev/null; do
+    check_refused --wav "$wav" --svg "$bad"
+  done
+  for svg in pair/snakes.svg pair/new /dev/stdout /dev/fd/3; do
+    check_refused --wav "$bad" --svg "$svg" 3<> pair/snakes.svg
+  done
+done
+
+# A sound that outgrows its room fails late, and leaves even a sampler that's written in place.
+bad=pair/snakes.wav
+(
+  trap '' XFSZ
+  ulimit -f 1024
+  check_refused --wav "$bad" --svg pair/snakes.svg
+  check_refused --wav "$bad" --svg /dev/fd/3 3<> pair/snakes.svg
+)
+
 "$PROGRAM" --help > help
 grep -q 'Each line of DEN is a snake' help
