@@ -1,6 +1,11 @@
 # Notes
 
 ## Open questions about the spec
+- **Is a sticky folder's refusal a last-moment failure?** Here it is, though rule 8 could be read to
+  cover it. If the old sampler is a colleague's, and I may write it, but its folder's sticky bit
+  won't let me replace it, the system only says so at the final rename, when the WAV is already new.
+  Foreseeing that would need access to the folder, which package.stet doesn't give. The usual case,
+  another user's file in /tmp, is refused in time unless that user owns the folder too.
 - **Is a held note struck again?** Here it isn't. A hold makes the note before it a beat longer, so
   that it's one sound and one stitch.
 - **Who is a neighbour, and what is a sleeper's note?** Neighbours are the snakes typed just above
@@ -31,6 +36,8 @@
    overwritten.
 7. Nothing that I type as part of a snake is silently dropped. It's played, or it's pointed out by
    line and column.
+8. A run that's refused for a missing folder, a folder's name or a lack of permission changes no
+   file.
 
 ## Other rules that a user would notice
 - The music begins when the thaw reaches the shallowest snake, so indenting every line changes

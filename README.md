@@ -12,6 +12,11 @@ Build it with `stet build`, and then:
 It prints who woke when, and why. It exits with 1 for a den that can't be played, and with 2 for a
 wrong option or a file that can't be read or written. It won't write over a file that holds a den.
 
+If either output's folder is missing, or it's a folder itself, or you may not write there, both
+outputs stay as they were. A failure that only shows at the last moment may still leave a new WAV
+beside an old sampler, as when the disk fills, one output is a link to the other that led to
+nothing, or a sticky folder won't let you replace someone else's file.
+
 ## Writing a den
 Each line is a snake. This is the bundled example:
 
@@ -78,6 +83,7 @@ panic. All that comes before and after is only tested:
   its pitch, and isn't covered there. Every snake begins in the cliff and ends in the sun, with both
   eyes showing.
 - **The files.** They hold that sound and that sampler, and other readers open both. Two names for
-  one file are refused, and a sampler on standard output has nothing after it.
+  one file are refused, and a sampler on standard output has nothing after it. An output that can't
+  be saved, in any of fifteen ways, changes no file. Permissions are tried on a simulated disk.
 
 Every sample is checked for clipping as it's written.

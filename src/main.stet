@@ -78,6 +78,32 @@ fn is_standard_output(path: Path) -> Bool {
   printed.kind is not :char_device and io.stat(path) is some(file) and file.is_same_file(printed)
 }
 
+type Abandoned {}
+
+// Fails as `io.save` would for a missing folder, a folder's name or a lack of permission. It finds
+// out by beginning a save and abandoning it, which leaves the file as it was.
+fn refuse_unsavable(path: Path) {
+  io.save_with(path, _ => fail Abandoned {}) catch failure {
+    match failure {
+      Abandoned(_) => {}
+      io.Error { reason: :invalid, .. } => refuse_unwritable(path)
+      io.Error(e) => fail io.error(path, e.reason)  // `e` may name where a link leads.
+    }
+  }
+}
+
+// `io.save` writes a name in /dev or /sys in place, so that save can't be abandoned. A device is
+// tried by writing nothing to it, but that would empty a file.
+fn refuse_unwritable(path: Path) {
+  if is_standard_output(path) { return }
+
+  if io.stat(path)?.kind != :file {
+    io.save(path, "")
+  } else if FileInfo.check_access(path, :write) is :failed(reason) {
+    fail io.error(path, reason)
+  }
+}
+
 // Nothing is written until the den has been read without a mistake, and has made a score. Nor is
 // any file written that wasn't first told apart from the den.
 claim before io.save_with(path, _, _) {
@@ -108,7 +134,12 @@ fn run() {
   refuse_overwriting(source, wav_path)
   refuse_overwriting(source, svg_path)
   refuse_sharing(wav_path, svg_path)
-  io.save_with(wav_path, add => wav.record(canon, add))
+
+  // The old sound is only replaced once this save ends, so a refusal of either output keeps both.
+  io.save_with(wav_path, add => {
+    refuse_unsavable(svg_path)
+    wav.record(canon, add)
+  })
 
   // Some names only show that they're one file once it exists, as when a link led to nothing.
   refuse_sharing(wav_path, svg_path)
