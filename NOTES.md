@@ -6,21 +6,6 @@
   won't let me replace it, the system only says so at the final rename, when the WAV is already new.
   Foreseeing that would need access to the folder, which package.stet doesn't give. The usual case,
   another user's file in /tmp, is refused in time unless that user owns the folder too.
-- **Is a held note struck again?** Here it isn't. A hold makes the note before it a beat longer, so
-  that it's one sound and one stitch.
-- **Who is a neighbour, and what is a sleeper's note?** Neighbours are the snakes typed just above
-  and just below, however deep they lie. A sleeper's note is its head's, in any octave.
-- **Must a snake finish its tune before the closing chord?** Tunes of different lengths can't all
-  end at once, so the chord cuts the last repeat short. Every other repeat is whole.
-- **Which stitches are "along a back"?** Those of the bright stripe down the middle. The satin on
-  the flanks and the coiled tail only fill out the body.
-- **Must the music grow louder all the way?** Here it has to end louder than it began, both just
-  before the chord and in it. It may dip on the way, since the cave favours some pitches, and snakes
-  that bask in unison can be louder than the chord that they then spread into.
-- **Must each note stand out on every beat?** Here each is played, but the echo or a lower snake's
-  overtone can thin its fundamental for a beat. Preventing that would take a plainer, drier organ.
-- **Should a huge piece get a plainer sampler?** Here it doesn't. A thousand snakes make an SVG of
-  about 160 MB, and the longest wait one of 600 MB, which takes 2 GB of memory.
 
 ## Rules that must always hold
 1. My tune keeps its shape at every speed. Each stage plays the same steps in the same rhythm, twice
@@ -40,6 +25,17 @@
    file.
 
 ## Other rules that a user would notice
+- A hold is a tie. It makes the note before it a beat longer, so that it's one sound and one stitch.
+- Neighbours are the snakes typed just above and just below, however deep they lie. A sleeper's note
+  is its head's, in any octave.
+- The closing chord may cut a snake's last repeat short. Every other repeat is whole.
+- Only the bright stripe down the middle of a back is notes. The satin on the flanks and the coiled
+  tail fill out the body.
+- The music ends louder than it began, both just before the chord and in it. It may dip on the way,
+  and snakes that bask in unison can be louder than their chord.
+- Every note is played, but the echo or a lower snake's overtone may thin its fundamental for a
+  beat.
+- A huge piece gets a huge sampler, with no less detail.
 - The music begins when the thaw reaches the shallowest snake, so indenting every line changes
   nothing. A tab counts as four spaces.
 - Blank lines and comments don't separate neighbours. A line may end with LF, CR LF or a lone CR.

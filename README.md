@@ -47,6 +47,9 @@ yellow or cream stitch on its back is one note. The stitch spans the note's time
 right, and its middle is at the note's pitch, measured in that snake's own lane. A red thread leads
 from a note to the neighbour that it woke.
 
+Beware that a huge piece gets a huge sampler. A thousand snakes make an SVG of about 160 MB, and the
+longest wait makes one of about 600 MB, which takes 2 GB of memory.
+
 ## What's proved, and what's tested
 These are proved of the score, from which both files are made:
 - Every snake that was read repeats its tune, with no gap, from its waking to the closing chord. The
