@@ -87,6 +87,6 @@ panic. All that comes before and after is only tested:
   eyes showing.
 - **The files.** They hold that sound and that sampler, and other readers open both. Two names for
   one file are refused, and a sampler on standard output has nothing after it. An output that can't
-  be saved, in any of fifteen ways, changes no file. Permissions are tried on a simulated disk.
+  be saved, in any of sixteen ways, changes no file. Permissions are tried on a simulated disk.
 
 Every sample is checked for clipping as it's written.

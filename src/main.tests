@@ -214,17 +214,18 @@ table Unsavable    | path: Str {
   folder_in_dev    | "/dev/folder"
   read_only_device | "/dev/read-only"
   new_in_sys       | "/sys/a"
+  read_only_in_sys | "/sys/read-only"
 }
 
 fn lay_obstacles() {
-  for path in ["old", "folder/old", "read-only", "locked/old", "/dev/folder/a", "/dev/read-only"] {
-    write_file(path, "an old output")
-  }
-
+  for path in ["old", "folder/old", "locked/old", "/dev/folder/a"] { write_file(path, "old") }
+  for path in ["read-only", "/dev/read-only", "/sys/read-only"] { write_file(path, "old") }
   scenarios.main_host().run_function(() => {
     file_details.chmod("read-only", 0o444)
     file_details.chmod("/dev/read-only", 0o444)
+    file_details.chmod("/sys/read-only", 0o444)
     file_details.chmod("locked", 0o555)
+    file_details.chmod("/sys", 0o555)
     file_details.make_symlink("folder", "to-folder")
     file_details.make_symlink("nodir/a", "to-nowhere")
   })
