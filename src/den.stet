@@ -20,7 +20,9 @@ pub type Den = List<Snake> where it.size > 0
 
 pub table Slip | advice: LogLine {
   bad_head     | "a snake begins with a head: @, or one of C D E G A c d e g a"
-  bad_mark     | "a scale is / to rise, \\ to fall or - to hold"
+  bad_mark     | "a scale is / to rise, \\ to fall, - to hold, or a note's letter"
+  off_scale    | "the scale's five notes are C D E G A, so it has no F or B"
+  stray_octave | "an octave mark, ' or , has to touch a note's letter, an @ or another octave mark"
   sharp        | "the scale has no sharps, and a comment needs a space before it"
   too_low      | "the tune falls below the organ's lowest pipe"
   too_high     | "once it's warm, the tune would rise above the organ's highest pipe"
@@ -43,36 +45,47 @@ pub fn Snake.head(self) -> ColdPitch { @tune[0].pitch }
 
 pub fn Snake.beats(self) -> Int { @tune.sum(tone => tone.beats) }
 
-fn head_pitch(head: Char) -> ColdPitch? {
-  if head == '@' { return Letter.c.in_octave(2) }
-  letter = try Letter.from_name("{head.lower_ascii()}")
-  letter.in_octave(if head is 'A'..='Z' { 1 } else { 2 })
+fn named_pitch(name: Char) -> ColdPitch? {
+  if name == '@' { return Letter.c.in_octave(2) }
+  letter = try Letter.from_name("{name.lower_ascii()}")
+  letter.in_octave(if name is 'A'..='Z' { 1 } else { 2 })
+}
+
+fn moved(pitch: ColdPitch, steps: Int) -> ColdPitch {
+  ColdPitch.of(pitch + steps) else fail if steps > 0 { Slip.too_high } else { Slip.too_low }
+}
+
+// Adds one mark to the tune so far. `before` is the character that it touches.
+fn add_mark(edit tune: Tune, mark: Char, before: Char) {
+  last = tune.size - 1
+  match mark {
+    '/' => tune.push(Tone { pitch: moved(tune[last].pitch, 1) })
+    '\\' => tune.push(Tone { pitch: moved(tune[last].pitch, -1) })
+    '-' => tune[last].beats += 1
+    '\'' | ',' => {
+      if before is not '\'' | ',' and named_pitch(before) is none { fail Slip.stray_octave }
+      octave = if mark == ',' { -steps_per_octave } else { steps_per_octave }
+      tune[last].pitch = moved(tune[last].pitch, octave)
+    }
+    '#' => fail Slip.sharp
+    'F' | 'B' | 'f' | 'b' => fail Slip.off_scale
+    else => tune.push(Tone { pitch: named_pitch(mark) else fail Slip.bad_mark })
+  }
 }
 
 // `indent` is how many characters come before the head, which is the first of `marks`.
 fn parse_tune(marks: [Char], line: Int, indent: Size) -> Tune {
   require marks.size > 0
 
-  head = head_pitch(marks[0]) else fail Mistake.at(line, indent + 1, :bad_head)
-  var finished = List<Tone>(), tone = Tone { pitch: head }
+  head = named_pitch(marks[0]) else fail Mistake.at(line, indent + 1, :bad_head)
+  var tune: Tune = [Tone { pitch: head }]
   for at in 1..marks.size {
-    column = indent + at + 1
-    pitch = match marks[at] {
-      '/' => ColdPitch.of(tone.pitch + 1) else fail Mistake.at(line, column, :too_high)
-      '\\' => ColdPitch.of(tone.pitch - 1) else fail Mistake.at(line, column, :too_low)
-      '-' => {
-        tone.beats += 1
-        continue
-      }
-      '#' => fail Mistake.at(line, column, :sharp)
-      else => fail Mistake.at(line, column, :bad_mark)
+    add_mark(edit tune, marks[at], before: marks[at - 1]) catch slip {
+      fail Mistake.at(line, indent + at + 1, slip)
     }
-
-    finished.push(tone)
-    tone = Tone { pitch }
   }
 
-  finished + [tone]
+  tune
 }
 
 // A line may end with LF, CR LF or a lone CR.

@@ -14,6 +14,33 @@ test "a head names the first note, and capitals are an octave lower" {
   expect heads == [5, 6, 7, 8, 9, 10, 11, 12, 13, 14, 10]
 }
 
+test "a letter or an @ strikes that very note" {
+  expect tones("EG-a@C/") == [(7, 1), (8, 2), (14, 1), (10, 1), (5, 1), (6, 1)]
+  expect tones("cc") == [(10, 1), (10, 1)]
+}
+
+test "octave marks move a head or a named note, and take no time" {
+  expect tones(`C,c'''-@,A'g',,\`) == [(0, 1), (25, 2), (5, 1), (14, 1), (8, 1), (7, 1)]
+}
+
+test "an octave mark anywhere else is a mistake" {
+  mark = each("'", ",")
+  expect parse("c{each("/", `\`, "-")}{mark}") fails Mistake.at(1, 3, :stray_octave)
+  expect parse("{mark}c") fails Mistake.at(1, 1, :bad_head)
+}
+
+test "the first mark that leaves the compass is the mistake" {
+  expect parse("C,,'") fails Mistake.at(1, 3, :too_low)
+  expect parse(`C,\/`) fails Mistake.at(1, 3, :too_low)
+  expect parse("cd''',") fails Mistake.at(1, 5, :too_high)
+  expect parse("c'''/") fails Mistake.at(1, 5, :too_high)
+}
+
+test "an F or a B is a mistake that names the scale's five notes" {
+  expect parse("ed{each("F", "B", "f", "b")}") fails Mistake.at(1, 3, :off_scale)
+  expect "{Mistake.at(1, 3, :off_scale)}".contains("C D E G A")
+}
+
 test "indenting buries a snake" {
   expect parse("@\n   @\n\t @").map(snake => Int(snake.depth)) == [0, 3, 5]
 }
@@ -39,17 +66,19 @@ test "a tune may reach the ends of the organ, but not pass them" {
   expect parse("@" + "/".repeat(16)) fails Mistake.at(1, 17, :too_high)
 }
 
-test "any text is refused, or has a beat for each character of a snake" (
+fn beats_typed(spelling: Str) -> Int { spelling.bytes.count(mark => not "',".has(mark)) }
+
+test "any text is refused, or has a beat for each character of a snake that takes time" (
   before: Text,
   after: Text,
 ) {
   snakes = parse("{before}@/-{after}") catch _ { return }
-  for snake in snakes { expect snake.beats() == snake.spelling.size }
+  for snake in snakes { expect snake.beats() == beats_typed(snake.spelling) }
 }
 
 test "a stray character anywhere in a den is pointed out" (lines: Scribbles, row: u8, place: u8) {
   line = Int(row) % lines.size
-  after_head = Int(place) % (lines[line].marks.size + 2)
+  after_head = Int(place) % (lines[line].spelling().size + 1)
   column = lines[line].depth + after_head
   var text = scribbles.typed(lines)
   text.insert(scribbles.typed(lines[..line]).size + column, "é")
@@ -110,8 +139,8 @@ test "any key that's typed into a snake is played, or is pointed out where it is
   place: u8,
 ) {
   line = Int(row) % lines.size
-  Scribble { depth, marks, .. } = lines[line]
-  before = depth + 1 + Int(place) % (marks.size + 1)
+  (depth, spelling) = (lines[line].depth, lines[line].spelling())
+  before = depth + 1 + Int(place) % spelling.size
   for code in 0..128 {
     key = u8(code)
     if key is ' ' | '\t' | '\n' | '\r' | 0x0c { continue }
@@ -121,13 +150,17 @@ test "any key that's typed into a snake is played, or is pointed out where it is
     snakes = parse(text) catch mistake {
       :at(at_line, column, slip) = mistake else panic("the den has snakes")
 
-      // One more rise or fall can take a later note out of the organ's compass.
-      is_later_note = key is '/' | '\\' and slip is :too_high | :too_low and column > before
-      expect at_line == line + 1 and (column == before + 1 or is_later_note)
+      // A key that's a mark can take a later note out of the organ's compass, or part an octave
+      // mark from its note.
+      is_later_note =
+        `/\',@CDEGAcdega`.has(key) and slip is :too_high | :too_low and column > before
+      is_parted = `/\-`.has(key) and slip is :stray_octave and column == before + 2
+      expect at_line == line + 1 and (column == before + 1 or is_later_note or is_parted)
       continue
     }
 
-    expect snakes[line].beats() == marks.size + 2
+    expect snakes[line].beats() == beats_typed("{spelling}{Char(key)}")
+    expect snakes[line].tune != parse(spelling)[0].tune
   }
 }
 

@@ -29,6 +29,8 @@ table chart(letter: Char) -> Str? {
   '/'  => "..... ....x ...x. ..x.. .x... x.... ....."
   '\\' => "..... x.... .x... ..x.. ...x. ....x ....."
   '-'  => "..... ..... ..... xxxxx ..... ..... ....."
+  '\'' => "..x.. ..x.. .x..."
+  ','  => "..... ..... ..... ..... ..... .xx.. .xx.. ..x.. .x..."
   ' '  => ""
   else => none
 }

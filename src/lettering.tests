@@ -2,6 +2,6 @@ import ./den
 
 test "whatever can be typed in a snake can be stitched" {
   typed = Char(u8(each(0..256)))
-  snakes = den.parse(each("{typed}", "@{typed}")) catch _ { return }
+  snakes = den.parse(each("{typed}", "@{typed}", "@{typed}/")) catch _ { return }
   expect snakes[0].spelling.char_list().all(letter => chart(letter) is not none)
 }

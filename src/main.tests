@@ -31,7 +31,7 @@ test "a mistake in the den is pointed out, and nothing is written" with scenario
   with_tool(() => {
     expect run_command("-", input: "@/\n @/x\n") == CommandResult {
       exit_code: 1,
-      stderr: "snakes: line 2, column 4: a scale is / to rise, \\ to fall or - to hold\n",
+      stderr: "snakes: line 2, column 4: a scale is / to rise, \\ to fall, - to hold, or a note's letter\n",
     }
 
     expect read_file_bytes("snakes.wav") is none and read_file("snakes.svg") is none

@@ -16,8 +16,11 @@ pub table Letter | semitones: Int {
 
 pub fn letter(pitch: Pitch) -> Letter { Letter.all[pitch % steps_per_octave] }
 
+// The organ's top octave has only its C.
+pub fn Letter.highest_octave(self) -> Int { (highest_pitch - Int(self)) / steps_per_octave }
+
 pub fn Letter.in_octave(self, octave: Int) -> Pitch {
-  require 0 <= octave <= 8
+  require 0 <= octave <= @highest_octave()
 
   octave * steps_per_octave + Int(self)
 }

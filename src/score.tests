@@ -36,11 +36,12 @@ fn Acting.sing_beat(edit self, line: Scribble) -> Int? {
   @beats_sung += 1
   @next_beat += 16 >> warmth
   if place == 0 {
-    @pitch = 5 + line.head
+    @pitch = line.head
   } else {
     match line.marks[place - 1] {
       :rise => @pitch += 1
       :fall => @pitch -= 1
+      :leap(pitch) => @pitch = pitch
       :hold => return none
     }
   }
@@ -58,8 +59,8 @@ fn check_against_model(lines: [Scribble]) {
 
 fn check_basking(lines: [Scribble]) {
   score = compose(den.parse(scribbles.typed(lines)))
-  for voice in score.voices {
-    expect voice.note_at(score.close - 4 * voice.snake.spelling.size)?.stage == :basking
+  for i, voice in score.voices {
+    expect voice.note_at(score.close - 4 * (lines[i].marks.size + 1))?.stage == :basking
   }
 }
 
@@ -71,8 +72,8 @@ test "every snake basks for four whole rounds before the chord" (lines: Scribble
   check_basking(lines)
 }
 
-test "both hold for a dozen long tunes" (seed: u64) {
-  lines = scribbles.draw(seed, snakes: 12, most_marks: 60, deepest: 60)
+test "both hold for a dozen long tunes" (seed: u64, style: scribbles.Style) {
+  lines = scribbles.draw(seed, snakes: 12, most_marks: 60, deepest: 60, style)
   check_against_model(lines)
   check_basking(lines)
 }

@@ -1,40 +1,67 @@
 // Dens for generated tests.
-import random
+import random { Rng }
 
 type Depth = Int where 0 <= it <= 60
-type Head = Int where 0 <= it <= 9
+pub type Pitch = Int where 0 <= it <= 25  // Steps above the lowest note that can be written.
 type Marks = List<Mark> where it.size <= 60
 
-pub table Mark | text: Str {
-  rise         | "/"
-  fall         | "\\"
-  hold         | "-"
+pub type Mark = rise | fall | hold | leap(Pitch)
+
+pub fn Mark.text(self) -> Text {
+  match self {
+    :rise => "/"
+    :fall => "\\"
+    :hold => "-"
+    :leap(pitch) => name(pitch)
+  }
 }
 
-pub data Scribble { depth: Depth, head: Head, marks: Marks } where is_playable(head, marks)
+fn name(pitch: Pitch) -> Text {
+  if pitch < 5 { return "{Char("CDEGA"[pitch])}," }
+  if pitch < 10 { return "{Char("CDEGA"[pitch - 5])}" }
+  "{Char("cdega"[pitch % 5])}{"'".repeat(pitch / 5 - 2)}"
+}
+
+pub data Scribble { depth: Depth, head: Pitch, marks: Marks } where is_playable(head, marks)
 pub type Scribbles = List<Scribble> where 1 <= it.size <= 7
 
 // A tune that leaves the organ's compass is refused, which den.tests tries.
-fn is_playable(head: Head, marks: [Mark]) -> Bool {
-  var pitch = 5 + head
+fn is_playable(head: Pitch, marks: [Mark]) -> Bool {
+  var pitch = Int(head)
   for mark in marks {
     if mark is :rise { pitch += 1 }
     if mark is :fall { pitch -= 1 }
+    if mark is :leap(to) { pitch = to }
     if pitch < 0 or pitch > 25 { return false }
   }
 
   true
 }
 
+// A den in the `steps` style only rises, falls and holds, from a head with no octave mark.
+pub type Style = steps | free
+
+fn draw_mark(edit rng: Rng, style: Style) -> Mark {
+  var kinds: List<Mark> = [:rise, :fall, :hold]
+  if style is :free { kinds += [:leap(rng.below(26))] }
+  kinds[rng.below(kinds.size)]
+}
+
 // Generated lists lean toward the small, so this draws evenly up to the limits, from a seed.
-pub fn draw(seed: u64, snakes: Size, most_marks: Size, deepest: Depth) -> List<Scribble> {
+pub fn draw(
+  seed: u64,
+  snakes: Size,
+  most_marks: Size,
+  deepest: Depth,
+  style: Style = :steps,
+) -> List<Scribble> {
   var rng = random.new(seed)
   List.filled_by(snakes, _ => {
-    head = rng.below(10)
+    head = if style is :free { rng.below(26) } else { 5 + rng.below(10) }
     length = rng.below(most_marks + 1)
     var marks = List<Mark>()
     while marks.size < length {
-      longer = marks + [Mark.all[rng.below(3)]]
+      longer = marks + [draw_mark(edit rng, style)]
       if is_playable(head, longer) { marks = longer }
     }
 
@@ -42,12 +69,8 @@ pub fn draw(seed: u64, snakes: Size, most_marks: Size, deepest: Depth) -> List<S
   })
 }
 
-pub fn typed(scribbles: [Scribble]) -> Text {
-  var text = ""
-  for Scribble { depth, head, marks } in scribbles {
-    scales = marks.map(mark => mark.text).join("")
-    text += "{" ".repeat(depth)}{Char("CDEGAcdega"[head])}{scales}\n"
-  }
+pub fn Scribble.spelling(self) -> Text { name(@head) + @marks.map(mark => mark.text()).join("") }
 
-  text
+pub fn typed(scribbles: [Scribble]) -> Text {
+  scribbles.map(line => "{" ".repeat(line.depth)}{line.spelling()}\n").join("")
 }

@@ -24,3 +24,8 @@ test "only a neighbour hears, and only the note of its head" {
 test "a waking that's no earlier than the thaw is the thaw's" {
   expect woken(["c/", "  d"]) == [(0, :thaw), (2, :thaw)]
 }
+
+test "a note wakes a neighbour however either is spelled" {
+  expect woken(["c{each("/", "d", "D,", "d''")}", "      {each("d", "D,", "d'")}"])
+    == [(0, :thaw), (2, :neighbour(0))]
+}

@@ -105,10 +105,14 @@ pub fn sing(tune: Tune, wakes: Int, close: Int, chord_pitch: Pitch) -> List<Note
   notes + [Note { start: close, end: close + chord_ticks, pitch: chord_pitch, stage: :basking }]
 }
 
-// Returns the pitch with this letter that's nearest to a basking snake's head.
+// Of the organ's pitches with this letter, returns the nearest to a basking snake's head.
 pub fn landing(head: ColdPitch, letter: Letter) -> Pitch {
   claim scale.letter(result) == letter
+  claim every other: Pitch {
+    if scale.letter(other) == letter { (result - head - 20).abs() <= (other - head - 20).abs() }
+  }
 
   warm_head = head + steps_per_octave * Stage.basking.octaves_up
-  letter.in_octave((warm_head - Int(letter) + steps_per_octave / 2) / steps_per_octave)
+  nearest = (warm_head - Int(letter) + steps_per_octave / 2) / steps_per_octave
+  letter.in_octave(min(nearest, letter.highest_octave()))
 }

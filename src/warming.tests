@@ -29,3 +29,9 @@ test "a snake lands within two steps of its head" {
   head = each(5..15)
   expect (landing(head, each(Letter.all)) - (head + 20)).abs() <= 2
 }
+
+test "a snake at the top of the organ lands on a pipe that it has" {
+  expect [23, 24, 25].map(head => Int(landing(head, :c))) == [45, 45, 45]
+  expect [23, 24, 25].map(head => Int(landing(head, :e))) == [42, 42, 42]
+  expect [23, 24, 25].map(head => Int(landing(head, :g))) == [43, 43, 43]
+}

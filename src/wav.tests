@@ -150,5 +150,5 @@ test "a drawn den swells even if all its snakes begin together, on any one note"
   set_time_limit(120s)
   head = each(0..10)
   lines = scribbles.draw(u64(head), snakes: 4 + 2 * head, most_marks: 3, deepest: 0)
-  check_swells(scribbles.typed(lines.map(line => scribbles.Scribble { ..line, head })))
+  check_swells(scribbles.typed(lines.map(line => scribbles.Scribble { ..line, head: 5 + head })))
 }
