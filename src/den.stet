@@ -20,7 +20,7 @@ pub type Den = List<Snake> where it.size > 0
 
 pub table Slip | advice: LogLine {
   bad_head     | "a snake begins with a head: @, or one of C D E G A c d e g a"
-  bad_mark     | "a scale is / to rise, \\ to fall, - to hold, or a note's letter"
+  bad_mark     | "a scale is / to rise, \\ to fall, - to hold, = to repeat, or a note's letter"
   off_scale    | "the scale's five notes are C D E G A, so it has no F or B"
   stray_octave | "an octave mark, ' or , has to touch a note's letter, an @ or another octave mark"
   sharp        | "the scale has no sharps, and a comment needs a space before it"
@@ -61,7 +61,9 @@ fn add_mark(edit tune: Tune, mark: Char, before: Char) {
   match mark {
     '/' => tune.push(Tone { pitch: moved(tune[last].pitch, 1) })
     '\\' => tune.push(Tone { pitch: moved(tune[last].pitch, -1) })
+    '=' => tune.push(Tone { pitch: tune[last].pitch })
     '-' => tune[last].beats += 1
+    '|' | ' ' | '\t' => {}
     '\'' | ',' => {
       if before is not '\'' | ',' and named_pitch(before) is none { fail Slip.stray_octave }
       octave = if mark == ',' { -steps_per_octave } else { steps_per_octave }

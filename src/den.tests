@@ -23,9 +23,24 @@ test "octave marks move a head or a named note, and take no time" {
   expect tones(`C,c'''-@,A'g',,\`) == [(0, 1), (25, 2), (5, 1), (14, 1), (8, 1), (7, 1)]
 }
 
+test "= strikes the last note again" {
+  expect tones("E=-=/=c'=") == [(7, 1), (7, 2), (7, 1), (8, 1), (8, 1), (15, 1), (15, 1)]
+}
+
+test "bars and blanks take no time, and don't break a hold" {
+  expect tones("E|-") == [(7, 2)]
+  expect tones("E \t-|| / | # =") == [(7, 2), (8, 1)]
+  expect parse("| E") fails Mistake.at(1, 1, :bad_head)
+  expect parse("E|# a comment") fails Mistake.at(1, 3, :sharp)
+}
+
 test "an octave mark anywhere else is a mistake" {
   mark = each("'", ",")
-  expect parse("c{each("/", `\`, "-")}{mark}") fails Mistake.at(1, 3, :stray_octave)
+  expect parse("c{each("/", `\`, "-", "=", "|", " ", "\t")}{mark}") fails Mistake.at(
+    1,
+    3,
+    :stray_octave,
+  )
   expect parse("{mark}c") fails Mistake.at(1, 1, :bad_head)
 }
 
@@ -55,7 +70,7 @@ test "a mistake has a line and a column" {
   expect parse("@/\n  //") fails Mistake.at(2, 3, :bad_head)
   expect parse("F/") fails Mistake.at(1, 1, :bad_head)
   expect parse(" @/é") fails Mistake.at(1, 4, :bad_mark)
-  expect parse("@/ /") fails Mistake.at(1, 3, :bad_mark)
+  expect parse("@/ \tx/") fails Mistake.at(1, 5, :bad_mark)
   expect parse(each("", " \n", "# @//")) fails Mistake.no_snakes
 }
 
@@ -66,7 +81,7 @@ test "a tune may reach the ends of the organ, but not pass them" {
   expect parse("@" + "/".repeat(16)) fails Mistake.at(1, 17, :too_high)
 }
 
-fn beats_typed(spelling: Str) -> Int { spelling.bytes.count(mark => not "',".has(mark)) }
+fn beats_typed(spelling: Str) -> Int { spelling.bytes.count(mark => not "',| \t".has(mark)) }
 
 test "any text is refused, or has a beat for each character of a snake that takes time" (
   before: Text,
@@ -132,7 +147,7 @@ test "a # that touches a head or a mark is a mistake, unless there's an earlier 
   expect parse(`C\\\\\\#`) fails Mistake.at(1, 7, :too_low)
 }
 
-// A blank or the end of a line ends the snake, so those keys aren't typed into it.
+// The end of a line ends the snake, and so does a # after a blank, so those aren't typed into it.
 test "any key that's typed into a snake is played, or is pointed out where it is" (
   lines: Scribbles,
   row: u8,
@@ -143,7 +158,8 @@ test "any key that's typed into a snake is played, or is pointed out where it is
   before = depth + 1 + Int(place) % spelling.size
   for code in 0..128 {
     key = u8(code)
-    if key is ' ' | '\t' | '\n' | '\r' | 0x0c { continue }
+    is_comment = key == '#' and spelling[before - depth - 1] is ' ' | '\t'
+    if key is '\n' | '\r' | 0x0c or is_comment { continue }
 
     var text = scribbles.typed(lines)
     text.insert(scribbles.typed(lines[..line]).size + before, "{Char(key)}")
@@ -154,13 +170,13 @@ test "any key that's typed into a snake is played, or is pointed out where it is
       // mark from its note.
       is_later_note =
         `/\',@CDEGAcdega`.has(key) and slip is :too_high | :too_low and column > before
-      is_parted = `/\-`.has(key) and slip is :stray_octave and column == before + 2
+      is_parted = "/\\-=| \t".has(key) and slip is :stray_octave and column == before + 2
       expect at_line == line + 1 and (column == before + 1 or is_later_note or is_parted)
       continue
     }
 
     expect snakes[line].beats() == beats_typed("{spelling}{Char(key)}")
-    expect snakes[line].tune != parse(spelling)[0].tune
+    expect (snakes[line].tune == parse(spelling)[0].tune) == (key is '|' | ' ' | '\t')
   }
 }
 

@@ -5,34 +5,36 @@ import ./cloth { Cloth, Point, Stitch, point }
 pub const squares_per_letter = 6.0
 
 table chart(letter: Char) -> Str? {
-  'A'  => ".xxx. x...x x...x xxxxx x...x x...x x...x"
-  'C'  => ".xxx. x...x x.... x.... x.... x...x .xxx."
-  'D'  => "xxxx. x...x x...x x...x x...x x...x xxxx."
-  'E'  => "xxxxx x.... x.... xxxx. x.... x.... xxxxx"
-  'F'  => "xxxxx x.... x.... xxxx. x.... x.... x...."
-  'G'  => ".xxx. x...x x.... x.xxx x...x x...x .xxx."
-  'I'  => ".xxx. ..x.. ..x.. ..x.. ..x.. ..x.. .xxx."
-  'K'  => "x...x x..x. x.x.. xx... x.x.. x..x. x...x"
-  'M'  => "x...x xx.xx x.x.x x.x.x x...x x...x x...x"
-  'N'  => "x...x xx..x xx..x x.x.x x..xx x..xx x...x"
-  'O'  => ".xxx. x...x x...x x...x x...x x...x .xxx."
-  'R'  => "xxxx. x...x x...x xxxx. x.x.. x..x. x...x"
-  'S'  => ".xxxx x.... x.... .xxx. ....x ....x xxxx."
-  'U'  => "x...x x...x x...x x...x x...x x...x .xxx."
-  'W'  => "x...x x...x x...x x.x.x x.x.x xx.xx x...x"
-  'a'  => "..... ..... .xxx. ....x .xxxx x...x .xxxx"
-  'c'  => "..... ..... .xxxx x.... x.... x.... .xxxx"
-  'd'  => "....x ....x .xxxx x...x x...x x...x .xxxx"
-  'e'  => "..... ..... .xxx. x...x xxxxx x.... .xxxx"
-  'g'  => "..... ..... .xxxx x...x x...x .xxxx ....x .xxx."
-  '@'  => ".xxx. x...x x.xxx x.x.x x.xxx x.... .xxx."
-  '/'  => "..... ....x ...x. ..x.. .x... x.... ....."
-  '\\' => "..... x.... .x... ..x.. ...x. ....x ....."
-  '-'  => "..... ..... ..... xxxxx ..... ..... ....."
-  '\'' => "..x.. ..x.. .x..."
-  ','  => "..... ..... ..... ..... ..... .xx.. .xx.. ..x.. .x..."
-  ' '  => ""
-  else => none
+  'A'         => ".xxx. x...x x...x xxxxx x...x x...x x...x"
+  'C'         => ".xxx. x...x x.... x.... x.... x...x .xxx."
+  'D'         => "xxxx. x...x x...x x...x x...x x...x xxxx."
+  'E'         => "xxxxx x.... x.... xxxx. x.... x.... xxxxx"
+  'F'         => "xxxxx x.... x.... xxxx. x.... x.... x...."
+  'G'         => ".xxx. x...x x.... x.xxx x...x x...x .xxx."
+  'I'         => ".xxx. ..x.. ..x.. ..x.. ..x.. ..x.. .xxx."
+  'K'         => "x...x x..x. x.x.. xx... x.x.. x..x. x...x"
+  'M'         => "x...x xx.xx x.x.x x.x.x x...x x...x x...x"
+  'N'         => "x...x xx..x xx..x x.x.x x..xx x..xx x...x"
+  'O'         => ".xxx. x...x x...x x...x x...x x...x .xxx."
+  'R'         => "xxxx. x...x x...x xxxx. x.x.. x..x. x...x"
+  'S'         => ".xxxx x.... x.... .xxx. ....x ....x xxxx."
+  'U'         => "x...x x...x x...x x...x x...x x...x .xxx."
+  'W'         => "x...x x...x x...x x.x.x x.x.x xx.xx x...x"
+  'a'         => "..... ..... .xxx. ....x .xxxx x...x .xxxx"
+  'c'         => "..... ..... .xxxx x.... x.... x.... .xxxx"
+  'd'         => "....x ....x .xxxx x...x x...x x...x .xxxx"
+  'e'         => "..... ..... .xxx. x...x xxxxx x.... .xxxx"
+  'g'         => "..... ..... .xxxx x...x x...x .xxxx ....x .xxx."
+  '@'         => ".xxx. x...x x.xxx x.x.x x.xxx x.... .xxx."
+  '/'         => "..... ....x ...x. ..x.. .x... x.... ....."
+  '\\'        => "..... x.... .x... ..x.. ...x. ....x ....."
+  '-'         => "..... ..... ..... xxxxx ..... ..... ....."
+  '\''        => "..x.. ..x.. .x..."
+  ','         => "..... ..... ..... ..... ..... .xx.. .xx.. ..x.. .x..."
+  '='         => "..... ..... xxxxx ..... xxxxx ..... ....."
+  '|'         => "..x.. ..x.. ..x.. ..x.. ..x.. ..x.. ..x.. ..x.."
+  ' ' or '\t' => ""
+  else        => none
 }
 
 fn add_cross(edit stitches: List<Stitch>, corner: Point, square: F64) {

@@ -5,3 +5,9 @@ test "whatever can be typed in a snake can be stitched" {
   snakes = den.parse(each("{typed}", "@{typed}", "@{typed}/")) catch _ { return }
   expect snakes[0].spelling.char_list().all(letter => chart(letter) is not none)
 }
+
+test "each mark has a chart of its own" {
+  marks = `CDEGAcdega@/\-',=|`.char_list()
+  charts = marks.filter_map(mark => chart(mark)).filter(rows => rows.has('x'))
+  expect Set.of(charts.map(rows => copy rows)).size == marks.size
+}

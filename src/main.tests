@@ -31,7 +31,7 @@ test "a mistake in the den is pointed out, and nothing is written" with scenario
   with_tool(() => {
     expect run_command("-", input: "@/\n @/x\n") == CommandResult {
       exit_code: 1,
-      stderr: "snakes: line 2, column 4: a scale is / to rise, \\ to fall, - to hold, or a note's letter\n",
+      stderr: "snakes: line 2, column 4: a scale is / to rise, \\ to fall, - to hold, = to repeat, or a note's letter\n",
     }
 
     expect read_file_bytes("snakes.wav") is none and read_file("snakes.svg") is none
@@ -255,5 +255,32 @@ test "if neither output can be saved, the sound is named" with scenarios {
   with_tool(() => {
     expect run_command("pair.den --wav no/a --svg nor/b")
       == CommandResult { exit_code: 2, stderr: "snakes: \"no/a\": no such file or folder\n" }
+  })
+}
+
+test "the story shows a snake as typed, from its head to its last mark" with scenarios {
+  with_tool(() => {
+    write_file("mary.den", "# Mary had a little lamb\nE\\\\/ | E==- | D==- | EG=-  # first line\n")
+    expect run_command("mary.den") == CommandResult {
+      stdout: """
+        0:00  line 2  E\\\\/ | E==- | D==- | EG=-  wakes with the thaw
+        1:52  all reach the sun
+
+        """,
+    }
+
+    expect run_command("-", input: " c\t=  | \t\n").stdout
+      .starts_with("0:00  line 1  c\t=  |  wakes")
+  })
+}
+
+test "a mistake in a tune that leaps is pointed out" with scenarios {
+  (text, told) = each(
+    ("G c-\n  e d F\n", "line 2, column 7: the scale's five notes are C D E G A"),
+    ("c/'\n", "line 1, column 3: an octave mark"),
+  )
+  with_tool(() => {
+    result = run_command("-", input: text)
+    expect result.exit_code == 1 and result.stdout == "" and result.stderr.contains(told)
   })
 }

@@ -36,7 +36,7 @@ test "every note of a canon is heard, even in unison" {
 
 test "a note begins and ends in silence" {
   organ = Organ.new()
-  canon = score.compose(den.parse("e-/"))
+  canon = score.compose(den.parse("e-/=C,"))
   for note in canon.voices[0].notes {
     expect organ.play(canon, note.start)[0].left == 0.0
     expect organ.play(canon, note.end - 1)[frames_per_tick - 1].left.abs() < 0.01

@@ -30,19 +30,21 @@ fn act_out(lines: [Scribble], close: Int) -> List<List<(Int, Int)>> {
 
 // Returns the pitch that's struck, or none for a hold.
 fn Acting.sing_beat(edit self, line: Scribble) -> Int? {
-  rounds = @beats_sung / (line.marks.size + 1)
-  place = @beats_sung % (line.marks.size + 1)
+  rounds = @beats_sung / line.beats()
+  place = @beats_sung % line.beats()
   warmth = [1, 2, 4, 8].count(needed => rounds >= needed)
   @beats_sung += 1
   @next_beat += 16 >> warmth
   if place == 0 {
     @pitch = line.head
   } else {
-    match line.marks[place - 1] {
+    match line.marks.filter(mark => mark.takes_time())[place - 1] {
       :rise => @pitch += 1
       :fall => @pitch -= 1
       :leap(pitch) => @pitch = pitch
+      :again => {}
       :hold => return none
+      :bar | :space | :tab => panic("that mark has no beat")
     }
   }
 
@@ -60,7 +62,7 @@ fn check_against_model(lines: [Scribble]) {
 fn check_basking(lines: [Scribble]) {
   score = compose(den.parse(scribbles.typed(lines)))
   for i, voice in score.voices {
-    expect voice.note_at(score.close - 4 * (lines[i].marks.size + 1))?.stage == :basking
+    expect voice.note_at(score.close - 4 * lines[i].beats())?.stage == :basking
   }
 }
 

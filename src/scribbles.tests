@@ -5,7 +5,7 @@ type Depth = Int where 0 <= it <= 60
 pub type Pitch = Int where 0 <= it <= 25  // Steps above the lowest note that can be written.
 type Marks = List<Mark> where it.size <= 60
 
-pub type Mark = rise | fall | hold | leap(Pitch)
+pub type Mark = rise | fall | hold | leap(Pitch) | again | bar | space | tab
 
 pub fn Mark.text(self) -> Text {
   match self {
@@ -13,8 +13,14 @@ pub fn Mark.text(self) -> Text {
     :fall => "\\"
     :hold => "-"
     :leap(pitch) => name(pitch)
+    :again => "="
+    :bar => "|"
+    :space => " "
+    :tab => "\t"
   }
 }
+
+pub fn Mark.takes_time(self) -> Bool { self is not :bar | :space | :tab }
 
 fn name(pitch: Pitch) -> Text {
   if pitch < 5 { return "{Char("CDEGA"[pitch])}," }
@@ -43,7 +49,7 @@ pub type Style = steps | free
 
 fn draw_mark(edit rng: Rng, style: Style) -> Mark {
   var kinds: List<Mark> = [:rise, :fall, :hold]
-  if style is :free { kinds += [:leap(rng.below(26))] }
+  if style is :free { kinds += [:leap(rng.below(26)), :again, :bar, :space, :tab] }
   kinds[rng.below(kinds.size)]
 }
 
@@ -70,6 +76,8 @@ pub fn draw(
 }
 
 pub fn Scribble.spelling(self) -> Text { name(@head) + @marks.map(mark => mark.text()).join("") }
+
+pub fn Scribble.beats(self) -> Int { 1 + @marks.count(mark => mark.takes_time()) }
 
 pub fn typed(scribbles: [Scribble]) -> Text {
   scribbles.map(line => "{" ".repeat(line.depth)}{line.spelling()}\n").join("")
