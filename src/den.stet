@@ -5,7 +5,9 @@ import ./scale { Letter, steps_per_octave }
 pub type ColdPitch = Int where 0 <= it <= 5 * steps_per_octave
 pub type Beats = Int where it >= 1
 
-pub data Tone { pitch: ColdPitch, beats: Beats = 1 }
+// A note sounds for `beats`, and is followed by `rest` beats of silence. A tune begins with a note,
+// so every rest has one to follow, and all the spellings of a tune give the same tones.
+pub data Tone { pitch: ColdPitch, beats: Beats = 1, rest: Size = 0 }
 pub type Tune = List<Tone> where it.size > 0
 
 pub data Snake {
@@ -20,7 +22,7 @@ pub type Den = List<Snake> where it.size > 0
 
 pub table Slip | advice: LogLine {
   bad_head     | "a snake begins with a head: @, or one of C D E G A c d e g a"
-  bad_mark     | "a scale is / to rise, \\ to fall, - to hold, = to repeat, or a note's letter"
+  bad_mark     | "a scale is / to rise, \\ to fall, - to hold, = to repeat, . to rest, or a note's letter"
   off_scale    | "the scale's five notes are C D E G A, so it has no F or B"
   stray_octave | "an octave mark, ' or , has to touch a note's letter, an @ or another octave mark"
   sharp        | "the scale has no sharps, and a comment needs a space before it"
@@ -43,7 +45,7 @@ const tab_depth = 4
 
 pub fn Snake.head(self) -> ColdPitch { @tune[0].pitch }
 
-pub fn Snake.beats(self) -> Int { @tune.sum(tone => tone.beats) }
+pub fn Snake.beats(self) -> Int { @tune.sum(tone => tone.beats + tone.rest) }
 
 fn named_pitch(name: Char) -> ColdPitch? {
   if name == '@' { return Letter.c.in_octave(2) }
@@ -62,7 +64,8 @@ fn add_mark(edit tune: Tune, mark: Char, before: Char) {
     '/' => tune.push(Tone { pitch: moved(tune[last].pitch, 1) })
     '\\' => tune.push(Tone { pitch: moved(tune[last].pitch, -1) })
     '=' => tune.push(Tone { pitch: tune[last].pitch })
-    '-' => tune[last].beats += 1
+    '-' if tune[last].rest == 0 => tune[last].beats += 1
+    '-' | '.' => tune[last].rest += 1
     '|' | ' ' | '\t' => {}
     '\'' | ',' => {
       if before is not '\'' | ',' and named_pitch(before) is none { fail Slip.stray_octave }

@@ -27,6 +27,33 @@ test "= strikes the last note again" {
   expect tones("E=-=/=c'=") == [(7, 1), (7, 2), (7, 1), (8, 1), (8, 1), (15, 1), (15, 1)]
 }
 
+test "a hold lengthens a note or a rest, and the marks after a rest go from the last note" {
+  expect parse(`E-.-|-/.\..=.`)[0].tune == [
+    Tone { pitch: 7, beats: 2, rest: 3 },
+    Tone { pitch: 8, rest: 1 },
+    Tone { pitch: 7, rest: 2 },
+    Tone { pitch: 7, rest: 1 },
+  ]
+}
+
+// Each note is spelled by a letter of the other case, and each rest by holding its first beat.
+test "a tune is the same however it's spelled" (snake: Scribble) {
+  tune = parse(snake.spelling())[0].tune
+  var respelled = ""
+  for Tone { pitch, beats, rest } in tune {
+    respelled += if pitch < 10 {
+      "{Char("cdega"[pitch % 5])}{",".repeat(2 - pitch / 5)}"
+    } else {
+      "{Char("CDEGA"[pitch % 5])}{"'".repeat(pitch / 5 - 1)}"
+    }
+
+    respelled += "|-".repeat(beats - 1)
+    if rest > 0 { respelled += " ." + " -".repeat(rest - 1) }
+  }
+
+  expect parse(respelled)[0].tune == tune
+}
+
 test "bars and blanks take no time, and don't break a hold" {
   expect tones("E|-") == [(7, 2)]
   expect tones("E \t-|| / | # =") == [(7, 2), (8, 1)]
@@ -36,7 +63,7 @@ test "bars and blanks take no time, and don't break a hold" {
 
 test "an octave mark anywhere else is a mistake" {
   mark = each("'", ",")
-  expect parse("c{each("/", `\`, "-", "=", "|", " ", "\t")}{mark}") fails Mistake.at(
+  expect parse("c{each("/", `\`, "-", "=", ".", "|", " ", "\t")}{mark}") fails Mistake.at(
     1,
     3,
     :stray_octave,
@@ -170,7 +197,7 @@ test "any key that's typed into a snake is played, or is pointed out where it is
       // mark from its note.
       is_later_note =
         `/\',@CDEGAcdega`.has(key) and slip is :too_high | :too_low and column > before
-      is_parted = "/\\-=| \t".has(key) and slip is :stray_octave and column == before + 2
+      is_parted = "/\\-=.| \t".has(key) and slip is :stray_octave and column == before + 2
       expect at_line == line + 1 and (column == before + 1 or is_later_note or is_parted)
       continue
     }

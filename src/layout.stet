@@ -30,7 +30,10 @@ fn lowest_and_highest(voice: Voice) -> (Int, Int) {
   (pitches[0], pitches[pitches.size - 1])
 }
 
-// While note `at` sounds, its snake's back curves between that pitch and those on either side.
+// The tick at which note `at` and any rest after it are over.
+fn rested_by(notes: [Note], at: Size) -> Int { notes.get(at + 1)?.start else notes[at].end }
+
+// Through note `at` and its rest, a back curves between that pitch and those on either side.
 fn curve_range(notes: [Note], at: Size) -> (Int, Int) {
   (before, after) = (notes[max(at - 1, 0)].pitch, notes[min(at + 1, notes.size - 1)].pitch)
   (min(notes[at].pitch, min(before, after)), max(notes[at].pitch, max(before, after)))
@@ -51,12 +54,14 @@ fn stack_lanes(score: Score) -> (List<Int>, Int) {
     var baseline = max(lane_top + high + steps_climbed, next_head + chord_pitch)
     for at, note in notes {
       (_, crest) = curve_range(notes, at)
-      for tick in note.start..note.end { baseline = max(baseline, free_from[tick] + crest) }
+      for tick in note.start..rested_by(notes, at) {
+        baseline = max(baseline, free_from[tick] + crest)
+      }
     }
 
     for at, note in notes {
       (trough, _) = curve_range(notes, at)
-      for tick in note.start..note.end { free_from[tick] = baseline - trough + 1 }
+      for tick in note.start..rested_by(notes, at) { free_from[tick] = baseline - trough + 1 }
     }
 
     baselines[i] = baseline

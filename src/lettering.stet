@@ -32,6 +32,7 @@ table chart(letter: Char) -> Str? {
   '\''        => "..x.. ..x.. .x..."
   ','         => "..... ..... ..... ..... ..... .xx.. .xx.. ..x.. .x..."
   '='         => "..... ..... xxxxx ..... xxxxx ..... ....."
+  '.'         => "..... ..... ..... ..... ..... .xx.. .xx.."
   '|'         => "..x.. ..x.. ..x.. ..x.. ..x.. ..x.. ..x.. ..x.."
   ' ' or '\t' => ""
   else        => none

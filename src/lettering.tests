@@ -7,7 +7,7 @@ test "whatever can be typed in a snake can be stitched" {
 }
 
 test "each mark has a chart of its own" {
-  marks = `CDEGAcdega@/\-',=|`.char_list()
+  marks = `CDEGAcdega@/\-',=.|`.char_list()
   charts = marks.filter_map(mark => chart(mark)).filter(rows => rows.has('x'))
   expect Set.of(charts.map(rows => copy rows)).size == marks.size
 }

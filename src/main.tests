@@ -31,7 +31,7 @@ test "a mistake in the den is pointed out, and nothing is written" with scenario
   with_tool(() => {
     expect run_command("-", input: "@/\n @/x\n") == CommandResult {
       exit_code: 1,
-      stderr: "snakes: line 2, column 4: a scale is / to rise, \\ to fall, - to hold, = to repeat, or a note's letter\n",
+      stderr: "snakes: line 2, column 4: a scale is / to rise, \\ to fall, - to hold, = to repeat, . to rest, or a note's letter\n",
     }
 
     expect read_file_bytes("snakes.wav") is none and read_file("snakes.svg") is none
@@ -278,9 +278,44 @@ test "a mistake in a tune that leaps is pointed out" with scenarios {
   (text, told) = each(
     ("G c-\n  e d F\n", "line 2, column 7: the scale's five notes are C D E G A"),
     ("c/'\n", "line 1, column 3: an octave mark"),
+    ("c''.a''/ C,,\n", "line 1, column 12: the tune falls below"),
   )
   with_tool(() => {
     result = run_command("-", input: text)
     expect result.exit_code == 1 and result.stdout == "" and result.stderr.contains(told)
+  })
+}
+
+test "rests delay a waking, and count in the way to the sun" with scenarios {
+  with_tool(() => {
+    expect run_command("-", input: "C..-/G\n         d\n                g,.\n") == CommandResult {
+      stdout: """
+        0:00  line 1  C..-/G  wakes with the thaw
+        0:12  line 2  d  is woken early by line 1
+        0:40  line 3  g,.  wakes with the thaw
+        0:56  all reach the sun
+
+        """,
+    }
+
+    expect run_command("-", input: "       a''=\nC, . A'.\n    c'''|-e\n") == CommandResult {
+      stdout: """
+        0:00  line 2  C, . A'.  wakes with the thaw
+        0:02  line 3  c'''|-e  is woken early by line 2
+        0:07  line 1  a''=  is woken early by line 2
+        0:28  all reach the sun
+
+        """,
+    }
+  })
+}
+
+test "a den with leaps and rests is kept" with scenarios {
+  with_tool(() => {
+    write_file("old.den", "G | c-e | e=. c'\n")
+    result = run_command("- --svg old.den", input: "C/\n")
+    expect result.exit_code == 2 and result.stdout == ""
+    expect result.stderr.contains("\"old.den\" holds a den")
+    expect read_file("old.den") == "G | c-e | e=. c'\n"
   })
 }

@@ -82,3 +82,17 @@ test "a held note sounds without a break, and swells" {
   powers = frames.chunks(frames.size / 4).map(part => part.sum(frame => frame.left * frame.left))
   expect powers.is_sorted() and powers[3] > 1.3 * powers[0]
 }
+
+test "a rest is silent for all of its time, at every speed" {
+  organ = Organ.new()
+  canon = score.compose(den.parse("c.G-.."))
+  var tick = 0
+  for beat_ticks in [16, 8, 4, 4, 2, 2, 2, 2, 1, 1, 1, 1] {
+    for is_rest in [false, true, false, false, true, true] {
+      for _ in 0..beat_ticks {
+        expect organ.play(canon, tick).all(frame => frame == Frame {}) == is_rest
+        tick += 1
+      }
+    }
+  }
+}

@@ -4,12 +4,15 @@ import ./scribbles { Scribble, Scribbles }
 data Acting {
   next_beat: Int,  // While it sleeps, this is when it's due to wake.
   beats_sung: Int = 0,
-  pitch: Int = 0,
+  pitch: Int = 0,  // Of the last note that it struck, as that was written.
+  is_resting: Bool = false,
   struck: List<(Int, Int)> = [],
+  sounding: List<Int?> = [],
 }
 
-// Returns the tick and the pitch of each note that each snake strikes before `close`.
-fn act_out(lines: [Scribble], close: Int) -> List<List<(Int, Int)>> {
+// For each snake, finds the tick and the pitch of each note that it strikes before `close`, and the
+// pitch that it's sounding at every tick.
+fn act_out(lines: [Scribble], close: Int) -> List<Acting> {
   surface = lines.map(line => Int(line.depth)).sorted()[0]
   var actors = lines.map(line => Acting { next_beat: 16 * (line.depth - surface) })
   for tick in 0..close {
@@ -23,12 +26,16 @@ fn act_out(lines: [Scribble], close: Int) -> List<List<(Int, Int)>> {
         }
       }
     }
+
+    for edit actor in actors {
+      actor.sounding.push(if actor.is_resting { none } else { actor.struck.last()?.1 })
+    }
   }
 
-  actors.map(actor => actor.struck)
+  actors
 }
 
-// Returns the pitch that's struck, or none for a hold.
+// Returns the pitch that's struck, or none for a hold or a rest.
 fn Acting.sing_beat(edit self, line: Scribble) -> Int? {
   rounds = @beats_sung / line.beats()
   place = @beats_sung % line.beats()
@@ -44,25 +51,32 @@ fn Acting.sing_beat(edit self, line: Scribble) -> Int? {
       :leap(pitch) => @pitch = pitch
       :again => {}
       :hold => return none
+      :rest => {
+        @is_resting = true
+        return none
+      }
       :bar | :space | :tab => panic("that mark has no beat")
     }
   }
 
+  @is_resting = false
   @pitch + 5 * warmth
 }
 
 fn check_against_model(lines: [Scribble]) {
   score = compose(den.parse(scribbles.typed(lines)))
-  for i, struck in act_out(lines, score.close) {
+  for i, actor in act_out(lines, score.close) {
     notes = score.voices[i].notes
-    expect notes[..notes.size - 1].map(note => (note.start, Int(note.pitch))) == struck
+    expect notes[..notes.size - 1].map(note => (note.start, Int(note.pitch))) == actor.struck
+    for tick, pitch in actor.sounding { expect score.voices[i].note_at(tick)?.pitch == pitch }
   }
 }
 
 fn check_basking(lines: [Scribble]) {
   score = compose(den.parse(scribbles.typed(lines)))
   for i, voice in score.voices {
-    expect voice.note_at(score.close - 4 * lines[i].beats())?.stage == :basking
+    latest = voice.notes.last_where(note => note.start <= score.close - 4 * lines[i].beats())
+    expect latest?.stage == :basking
   }
 }
 
@@ -90,4 +104,10 @@ test "a voice is silent before it wakes and after the chord" {
   voice = score.voices[1]
   expect voice.note_at(15) is none and voice.note_at(16)?.pitch == 11
   expect voice.note_at(score.end() - 1) is not none and voice.note_at(score.end()) is none
+}
+
+test "a snake that's resting when the chord falls still joins it" {
+  score = compose(den.parse("c...\na''...\nc'''..."))
+  expect score.voices.all(voice => voice.note_at(score.close - 1) is none)
+  expect score.voices.filter_map(voice => voice.note_at(score.close)?.pitch) == [30, 43, 42]
 }

@@ -5,7 +5,7 @@ type Depth = Int where 0 <= it <= 60
 pub type Pitch = Int where 0 <= it <= 25  // Steps above the lowest note that can be written.
 type Marks = List<Mark> where it.size <= 60
 
-pub type Mark = rise | fall | hold | leap(Pitch) | again | bar | space | tab
+pub type Mark = rise | fall | hold | leap(Pitch) | again | rest | bar | space | tab
 
 pub fn Mark.text(self) -> Text {
   match self {
@@ -14,6 +14,7 @@ pub fn Mark.text(self) -> Text {
     :hold => "-"
     :leap(pitch) => name(pitch)
     :again => "="
+    :rest => "."
     :bar => "|"
     :space => " "
     :tab => "\t"
@@ -49,7 +50,10 @@ pub type Style = steps | free
 
 fn draw_mark(edit rng: Rng, style: Style) -> Mark {
   var kinds: List<Mark> = [:rise, :fall, :hold]
-  if style is :free { kinds += [:leap(rng.below(26)), :again, :bar, :space, :tab] }
+  if style is :free {
+    kinds += [:leap(rng.below(26)), :again, :rest, :bar, :space, :tab]
+  }
+
   kinds[rng.below(kinds.size)]
 }
 

@@ -35,7 +35,7 @@ fn delay(singer: Snake, sleeper: Snake) -> Delay? {
 
   letter = scale.letter(sleeper.head())
   struck = try singer.tune.find_where(tone => scale.letter(tone.pitch) == letter)
-  (singer.tune[..struck].sum(tone => tone.beats) + 1) * slow_beat
+  (singer.tune[..struck].sum(tone => tone.beats + tone.rest) + 1) * slow_beat
 }
 
 // Whether the cause that's given for snake `i` would wake it at just the tick that's given.

@@ -29,3 +29,8 @@ test "a note wakes a neighbour however either is spelled" {
   expect woken(["c{each("/", "d", "D,", "d''")}", "      {each("d", "D,", "d'")}"])
     == [(0, :thaw), (2, :neighbour(0))]
 }
+
+test "a rest wakes nobody, but delays the notes after it" {
+  expect woken(["c..-/", "         d"]) == [(0, :thaw), (5, :neighbour(0))]
+  expect woken(["c.-.", "         d"]) == [(0, :thaw), (9, :thaw)]
+}

@@ -45,7 +45,7 @@ claim every round: Size {
 // Even the last snake to warm has four rounds of basking.
 const rounds_to_sun = 12
 
-pub spec fn beats_in(tones: [Tone]) -> Int { tones.sum(tone => tone.beats) }
+pub spec fn beats_in(tones: [Tone]) -> Int { tones.sum(tone => tone.beats + tone.rest) }
 
 // For each beat of its tune, a snake spends 16 ticks frozen, 8 in each middle stage and 4 basking.
 pub spec fn way_to_sun(tune: Tune) -> Int { 44 * beats_in(tune) }
@@ -64,8 +64,13 @@ spec fn is_sung_from(note: Note, tone: Tone, close: Int) -> Bool {
     and note.end == min(note.start + tone.beats * note.stage.beat_ticks, close)
 }
 
-// Whether `notes` repeat `tune` from `wakes` with no gap, and end with one that's struck at
-// `close`.
+// Whether the next note comes just as `tone`'s rest ends, unless `close` comes first.
+spec fn is_rested_after(note: Note, next: Note, tone: Tone, close: Int) -> Bool {
+  next.start == min(note.end + tone.rest * note.stage.beat_ticks, close)
+}
+
+// Whether `notes` repeat `tune` from `wakes` with no gap but its rests, and end with one that's
+// struck at `close`.
 pub spec fn is_song(notes: [Note], tune: Tune, wakes: Int, close: Int) -> Bool {
   last = notes.size - 1
   last >= 0
@@ -74,10 +79,10 @@ pub spec fn is_song(notes: [Note], tune: Tune, wakes: Int, close: Int) -> Bool {
     and notes[last].end == close + chord_ticks
     and notes[last].stage == :basking
     and every i in 0..last {
-      notes[i].start < notes[i].end
-        and notes[i].end == notes[i + 1].start
+      notes[i].start < notes[i].end <= notes[i + 1].start
         and notes[i].stage == stage_in(i / tune.size)
         and is_sung_from(notes[i], tune[i % tune.size], close)
+        and is_rested_after(notes[i], notes[i + 1], tune[i % tune.size], close)
     }
 }
 
@@ -99,7 +104,7 @@ pub fn sing(tune: Tune, wakes: Int, close: Int, chord_pitch: Pitch) -> List<Note
     stage = stage_in(notes.size / tune.size)
     end = min(start + tone.beats * stage.beat_ticks, close)
     notes.push(Note { start, end, pitch: tone.pitch + steps_per_octave * stage.octaves_up, stage })
-    start = end
+    start = min(end + tone.rest * stage.beat_ticks, close)
   }
 
   notes + [Note { start: close, end: close + chord_ticks, pitch: chord_pitch, stage: :basking }]

@@ -17,6 +17,18 @@ test "a snake doubles its speed and climbs an octave, until the chord cuts in" {
   ]
 }
 
+test "rests shorten with each stage, and count at the end of a repeat" {
+  expect sung("c.a..", wakes: 0, close: 135) == [
+    (0, 16, 10),
+    (32, 16, 14),
+    (80, 8, 15),
+    (96, 8, 19),
+    (120, 4, 20),
+    (128, 4, 24),
+    (135, 32, 30),
+  ]
+}
+
 test "the way to the sun passes through every stage" {
   snake = den.parse("@--")[0]
   notes = sing(snake.tune, 0, ticks_to_sun(snake), chord_pitch: 30)

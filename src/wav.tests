@@ -152,3 +152,9 @@ test "a drawn den swells even if all its snakes begin together, on any one note"
   lines = scribbles.draw(u64(head), snakes: 4 + 2 * head, most_marks: 3, deepest: 0)
   check_swells(scribbles.typed(lines.map(line => scribbles.Scribble { ..line, head: 5 + head })))
 }
+
+test "two spellings of the same notes and rests give the same WAV" {
+  set_time_limit(120s)
+  is_same = recorded("@/=-..\\\n  E.G") == recorded("C' d | D'|- .-\tc |\n  e,./")
+  expect is_same
+}
