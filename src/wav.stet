@@ -30,20 +30,34 @@ fn header(frames: Int) -> List<u8> {
   bytes
 }
 
-// The first slow beat is played at `opening` times its level. The level then rises steadily, and is
-// whole for the last slow beat before the chord.
-fn fade_in(score: Score, opening: F64, frame: Int) -> F64 {
-  risen = (F64(frame) / F64(frames_per_tick) - F64(slow_beat)) / F64(score.close - 2 * slow_beat)
-  opening + (1.0 - opening) * risen.clamp(0.0, 1.0)
+// Returns the last slow beat's worth of ticks before the chord in which some snake is sounding, in
+// order. There are always enough, since a snake's first note alone has that many.
+fn last_sounding(score: Score) -> List<Int> {
+  var ticks = List<Int>(), tick = score.close
+  while ticks.size < slow_beat {
+    tick -= 1
+    if score.voices.any(voice => voice.note_at(tick) is not none) { ticks.push(tick) }
+  }
+
+  ticks.reversed()
 }
 
-fn perform<E>(score: Score, opening: F64, listen: fn([Frame]) fails E) {
+// The first slow beat is played at `opening` times its level. The level then rises steadily, and is
+// whole from the tick `whole_from`.
+data Fade { opening: F64, whole_from: Int }
+
+fn Fade.gain(self, frame: Int) -> F64 {
+  risen = (F64(frame) / F64(frames_per_tick) - F64(slow_beat)) / F64(@whole_from - slow_beat)
+  @opening + (1.0 - @opening) * risen.clamp(0.0, 1.0)
+}
+
+fn perform<E>(score: Score, fade: Fade, listen: fn([Frame]) fails E) {
   instrument = Organ.new()
   var room = Cave.new()
   for tick in 0..score.end() + echo_ticks {
     var frames = instrument.play(score, tick).map(frame => room.echo(frame))
     for at, edit frame in frames {
-      gain = fade_in(score, opening, tick * frames_per_tick + at)
+      gain = fade.gain(tick * frames_per_tick + at)
       frame = Frame { left: gain * frame.left, right: gain * frame.right }
     }
 
@@ -54,9 +68,9 @@ fn perform<E>(score: Score, opening: F64, listen: fn([Frame]) fails E) {
 // `energies` has the sum of the squared samples of each tick.
 data Rehearsal { peak: F64 = 0.0, energies: List<F64> = [] }
 
-fn rehearse(score: Score, opening: F64) -> Rehearsal {
+fn rehearse(score: Score, fade: Fade) -> Rehearsal {
   var heard = Rehearsal {}
-  perform(score, opening, frames => {
+  perform(score, fade, frames => {
     for frame in frames {
       heard.peak = max(heard.peak, max(frame.left.abs(), frame.right.abs()))
     }
@@ -67,15 +81,16 @@ fn rehearse(score: Score, opening: F64) -> Rehearsal {
   heard
 }
 
-fn Rehearsal.level(self, from: Int, to: Int) -> F64 {
-  (@energies[from..to].sum() / F64(to - from)).sqrt()
-}
+fn level_of(energies: [F64]) -> F64 { (energies.sum() / F64(energies.size)).sqrt() }
 
 // The swell box can't outweigh every opening, since a unison is louder than the same snakes once
 // they've scattered. Returns how much of its level the opening may keep.
-fn Rehearsal.opening_allowed(self, score: Score) -> F64 {
-  ending = min(@level(score.close - slow_beat, score.close), @level(score.close, score.end()))
-  min(ending / (least_swell * @level(0, slow_beat)), 1.0)
+fn Rehearsal.opening_allowed(self, score: Score, before_chord: [Int]) -> F64 {
+  ending = min(
+    level_of(before_chord.map(tick => @energies[tick])),
+    level_of(@energies[score.close..score.end()]),
+  )
+  min(ending / (least_swell * level_of(@energies[..slow_beat])), 1.0)
 }
 
 fn encode(level: F64) -> u16 {
@@ -86,12 +101,14 @@ fn encode(level: F64) -> u16 {
 pub fn record<E>(score: Score, add: fn([u8]) fails E) {
   require score.end() <= longest_score_ticks
 
-  plain = rehearse(score, opening: 1.0)
-  opening = plain.opening_allowed(score)
-  peak = if opening < 1.0 { rehearse(score, opening).peak } else { plain.peak }
+  before_chord = last_sounding(score)
+  unfaded = Fade { opening: 1.0, whole_from: before_chord[0] }
+  plain = rehearse(score, unfaded)
+  fade = Fade { ..unfaded, opening: plain.opening_allowed(score, before_chord) }
+  peak = if fade.opening < 1.0 { rehearse(score, fade).peak } else { plain.peak }
 
   add(header((score.end() + echo_ticks) * frames_per_tick))
-  perform(score, opening, frames => {
+  perform(score, fade, frames => {
     var bytes = List<u8>()
     for frame in frames {
       bytes.put_le16(encode(frame.left / peak * headroom))

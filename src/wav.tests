@@ -78,7 +78,9 @@ fn check_notes_are_heard(text: Str) {
         heard = level_at(ears, scale.hertz(note.pitch))
         share = heard / level(ears) * F64(canon.voices.count(each => each.waking.tick <= tick))
         expect heard > 100.0 and share > 0.125
-        shares.push(share)
+
+        // Above C7, much of a snake's part in the chord is in the many octaves that double it.
+        if tick < canon.close or note.pitch <= 35 { shares.push(share) }
       }
     }
 
@@ -117,31 +119,42 @@ test "the example swells from each quarter to the next, and then into the chord"
   expect levels.is_sorted() and levels[4] > 2.0 * levels[0]
 }
 
-fn check_swells(text: Str) {
+// The level of the last sixteen ticks before the chord in which some snake has a note.
+fn level_before_chord(canon: Score, file: [u8]) -> F64 {
+  notes = canon.voices.flat_map(voice => copy voice.notes)
+  sounding = List
+    .filled_by(canon.close, tick => tick)
+    .filter(tick => notes.any(note => note.start <= tick < note.end))
+  (sounding.last_items(16).sum(tick => level(channels(file, tick, tick + 1)).powi(2)) / 16.0).sqrt()
+}
+
+// Returns the opening's level.
+fn check_swells(text: Str) -> F64 {
   canon = score.compose(den.parse(text))
   file = recorded(text)
   opening = level(channels(file, 0, slow_beat))
-  expect level(channels(file, canon.close - slow_beat, canon.close)) > 1.2 * opening
+  expect level_before_chord(canon, file) > 1.2 * opening
   expect level(channels(file, canon.close, canon.end())) > 1.2 * opening
+  opening
 }
 
 // No snake joins in later here, so these dens swell least.
 test "a lone snake or a unison ends louder than it began, whatever its head" {
   set_time_limit(120s)
-  check_swells("{Char("CDEGAcdega"[each(0..10)])}\n".repeat(each(1, 2, 3)))
+  _ = check_swells("{Char("CDEGAcdega"[each(0..10)])}\n".repeat(each(1, 2, 3)))
 }
 
 test "a drawn den swells, and all its notes are heard" {
   set_time_limit(120s)
   snakes = each(2..10)
   text = scribbles.typed(scribbles.draw(u64(snakes), snakes, most_marks: 3, deepest: 6))
-  check_swells(text)
+  _ = check_swells(text)
   check_notes_are_heard(text)
 }
 
 test "six snakes that set out from one note end louder than they began" {
   set_time_limit(120s)
-  check_swells([`G//-\/`, `G-/\-`, `G-/-/\-`, `G-/\\`, `G\/\/`, `G-//`].join("\n"))
+  _ = check_swells([`G//-\/`, `G-/\-`, `G-/-/\-`, `G-/\\`, `G\/\/`, `G-//`].join("\n"))
 }
 
 // The loudest opening is a unison, and the softest ending is one in which its snakes have
@@ -150,11 +163,36 @@ test "a drawn den swells even if all its snakes begin together, on any one note"
   set_time_limit(120s)
   head = each(0..10)
   lines = scribbles.draw(u64(head), snakes: 4 + 2 * head, most_marks: 3, deepest: 0)
-  check_swells(scribbles.typed(lines.map(line => scribbles.Scribble { ..line, head: 5 + head })))
+  _ = check_swells(scribbles.typed(lines.map(line => scribbles.Scribble {
+    ..line,
+    head: 5 + head,
+  })))
 }
 
 test "two spellings of the same notes and rests give the same WAV" {
   set_time_limit(120s)
   is_same = recorded("@/=-..\\\n  E.G") == recorded("C' d | D'|- .-\tc |\n  e,./")
   expect is_same
+}
+
+// A level of 2,000 is about 27 dB below the loudest that a file could be.
+test "a piece that's all rest just before the chord opens audibly, and swells" {
+  set_time_limit(120s)
+  expect check_swells("c{".".repeat(31)}") > 2000.0
+}
+
+// The unison has to be softened, and the last sound before the chord comes long before it.
+test "a unison that scatters into long rests opens audibly, and swells" {
+  set_time_limit(120s)
+  text = List.filled_by(4, i => "c{".".repeat(i)}{Char("dega"[i])}{".".repeat(16 + i)}").join("\n")
+  expect check_swells(text) > 2000.0
+}
+
+test "a drawn den with leaps and rests swells, and all its notes are heard" {
+  set_time_limit(120s)
+  snakes = each(1..7)
+  text =
+    scribbles.typed(scribbles.draw(u64(snakes), snakes, most_marks: 6, deepest: 3, style: :free))
+  _ = check_swells(text)
+  check_notes_are_heard(text)
 }
