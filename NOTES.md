@@ -58,8 +58,9 @@ None.
 - A longer piece has a wider cloth. Rather than let a step of the scale fall below 12 units, the
   cloth grows taller, from 2,200 units up to 8,800, with the cliff, sun and border to fit. Only then
   do the snakes get slimmer.
-- A body is unbroken through a rest and across any leap. A rest's bare back is longer than a needle
-  hole.
+- A body is unbroken through a rest and across any leap. No thread reaches into a rest, and its bare
+  back is over twice as long as any needle hole. For that, a den with a rest may get smaller holes,
+  and a snake with a short note beside a rest may get a finer back thread.
 - Bodies may overlap, but backs never cross, and no head hides a face. A snake that would overtake
   or crowd one above it begins lower.
 - A tune that repeats a note, or ends on its head's pitch, may get a finer back thread, so that both

@@ -164,40 +164,64 @@ pub fn Body.sew(self, edit linen: Cloth) {
   @sew_head(edit linen)
 }
 
-// A stitch runs along the spine for as long as its note sounds, less a gap for the needle hole.
-fn Body.back_stitch(self, middle: Point, width: F64) -> Stitch {
-  pieces = if width < 2.0 * @step { 3 } else { 8 }
-  before = width / 2.0 - @needle_gap(middle.x - width / 2.0, width)
-  after = width / 2.0 - @needle_gap(middle.x + width / 2.0, width)
+// A stitch runs along the spine, from `before` its note's middle to `after` it.
+fn Body.back_stitch(self, middle: Point, note_width: F64, before: F64, after: F64) -> Stitch {
+  pieces = if note_width < 2.0 * @step { 3 } else { 8 }
   List.filled_by(2 * pieces + 1, i => {
     @spine_at(middle.x + F64(i - pieces) / F64(pieces) * if i < pieces { before } else { after })
   })
 }
 
-// The gap is measured along the spine, so it's narrower where that's steep.
-fn Body.needle_gap(self, x: F64, note_width: F64) -> F64 {
-  stretch = (@spine_at(x + 0.5) - @spine_at(x - 0.5)).length()
-  min(0.36 * @step / stretch, 0.3 * note_width)
+// How far along the spine a stitch stops from the next note. A rest may be just one tick wide, so
+// on a cloth that has rests, only a third of a tick shows between two threads' round ends.
+fn needle_reach(plan: Layout, thread: F64) -> F64 {
+  usual = 0.36 * plan.step
+  if plan.has_rests { min(usual, thread / 2.0 + plan.tick_width / 6.0) } else { usual }
 }
 
-// Where a quick note is repeated, a full thread's round end would cover the stitch next to it.
-fn Body.back_thread(self) -> F64 {
+// The gap is measured along the spine, so it's narrower where that's steep.
+fn Body.needle_gap(self, x: F64, note_width: F64, reach: F64) -> F64 {
+  stretch = (@spine_at(x + 0.5) - @spine_at(x - 0.5)).length()
+  min(reach / stretch, 0.3 * note_width)
+}
+
+// A thread's round end stays out of a rest, even once its place is rounded to a tenth.
+fn rest_gap(thread: F64) -> F64 { thread / 2.0 + 0.06 }
+
+fn has_rest_before(notes: [Note], i: Int) -> Bool {
+  0 < i < notes.size and notes[i - 1].end < notes[i].start
+}
+
+// Where a quick note is repeated, a full thread's round end would cover the stitch next to it. And
+// a quick note beside a rest needs room for that end within its own time.
+fn Body.back_thread(self, plan: Layout, notes: [Note]) -> F64 {
   var width = 0.46 * @step
   for i in 1..@spine.size {
     width = min(width, 0.8 * (@spine[i] - @spine[i - 1]).length())
+    if has_rest_before(notes, i) {
+      ticks = min(notes[i - 1].end - notes[i - 1].start, notes[i].end - notes[i].start)
+      width = min(width, 0.65 * plan.tick_width * F64(ticks))
+    }
   }
 
   width
 }
 
-// The stitches alternate between two yellows, which keeps the quickest of them apart.
+// A stitch lasts as long as its note sounds, less a gap at each end. The stitches alternate between
+// two yellows, which keeps the quickest of them apart.
 pub fn Body.sew_back(self, edit linen: Cloth, plan: Layout, notes: [Note]) {
+  thread = @back_thread(plan, notes)
+  reach = needle_reach(plan, thread)
   var stitches = [List<Stitch>(), List<Stitch>()]
   for i, note in notes {
-    stitches[i % 2].push(@back_stitch(@spine[i], plan.x(note.end) - plan.x(note.start)))
+    (middle, width) = (@spine[i], plan.x(note.end) - plan.x(note.start))
+    var before = @needle_gap(middle.x - width / 2.0, width, reach)
+    var after = @needle_gap(middle.x + width / 2.0, width, reach)
+    if has_rest_before(notes, i) { before = rest_gap(thread) }
+    if has_rest_before(notes, i + 1) { after = rest_gap(thread) }
+    stitches[i % 2].push(@back_stitch(middle, width, width / 2.0 - before, width / 2.0 - after))
   }
 
-  thread = @back_thread()
   linen.sew("notes", "#ffd23f", thread, stitches[0])
   linen.sew("notes", "#fff6cf", thread, stitches[1])
 }

@@ -23,6 +23,7 @@ pub data Layout {
   tick_width: F64,
   step: F64,             // The height of one step of the scale. It sets the size of the snakes too.
   baselines: List<F64>,  // For each voice, where pitch 0 would be.
+  has_rests: Bool,
 }
 
 fn lowest_and_highest(voice: Voice) -> (Int, Int) {
@@ -79,7 +80,8 @@ pub fn Layout.new(score: Score) -> Layout {
   top = (field_top + field_bottom - step * F64(steps)) / 2.0
   baselines = lanes.map(baseline => top + step * F64(baseline))
   tick_width = max(narrowest_tick, narrowest_score / F64(score.end()))
-  Layout { tick_width, step, baselines }
+  has_rests = score.voices.any(voice => voice.snake.tune.any(tone => tone.rest > 0))
+  Layout { tick_width, step, baselines, has_rests }
 }
 
 pub fn Layout.x(self, tick: Int) -> F64 { first_tick_x + @tick_width * F64(tick) }

@@ -100,10 +100,98 @@ test "stitches are placed and seen in a crowd, and along long tunes" {
     each(
       scribbles.draw(1, snakes: 40, most_marks: 4, deepest: 8),
       scribbles.draw(2, snakes: 5, most_marks: 60, deepest: 60),
+      scribbles.draw(4, snakes: 30, most_marks: 4, deepest: 8, style: :free),
+      scribbles.draw(5, snakes: 3, most_marks: 60, deepest: 60, style: :free),
     )
   )
   check_backs(text)
   check_backs_are_seen(text)
+  check_rests_are_bare(text)
+  check_backs_stay_apart(text)
+}
+
+test "each repeated note's stitch is seen, even when basking, and next to the widest leap" {
+  text = each("c=======", "E==-=.=", "C,=c'''==C,", "c'''C,\nc'''.C,.")
+  check_backs(text)
+  check_backs_are_seen(text)
+}
+
+// No thread reaches into a rest, even with its round end. So a rest leaves at least a tick of bare
+// back, and no needle hole on any snake is half as long.
+fn check_rests_are_bare(text: Str) {
+  canon = score.compose(den.parse(text))
+  if canon.voices.all(voice => not voice.snake.spelling.has('.')) { return }
+
+  plan = Layout.new(canon)
+  var unread = viewing.view(embroider(canon)).shapes.filter(shape => shape.part == "notes")
+  for voice in reverse canon.voices {
+    stitches = unread.split_off(unread.size - voice.notes.size).sorted_by(each => each.points[0].x)
+    for i in 1..voice.notes.size {
+      (ends, begins) =
+        (stitches[i - 1].points.last() else panic("no thread"), stitches[i].points[0])
+      (from, to) = (voice.notes[i - 1].end, voice.notes[i].start)
+      thread = stitches[i].width
+      if from == to {
+        expect (begins - ends).length() - thread < plan.tick_width / 2.0
+      } else {
+        expect ends.x + thread / 2.0 <= plan.x(from) and plan.x(to) <= begins.x - thread / 2.0
+      }
+    }
+  }
+}
+
+test "a rest is bare, and can be told from a needle hole" (lines: Scribbles) {
+  set_time_limit(120s)
+  check_rests_are_bare(scribbles.typed(lines))
+}
+
+test "so it is between quick notes on one pitch, beside a long note, and on a narrow cloth" {
+  check_rests_are_bare(each("c.", "c.=.==.=", "c------.\nd/", "c--.--a--", "C,.c'''=.C,c'''-"))
+}
+
+// Follows each spine from its tail to its head, on that snake's own felt.
+fn check_bodies_are_whole(text: Str) {
+  canon = score.compose(den.parse(text))
+  plan = Layout.new(canon)
+  shapes = viewing.view(embroider(canon)).shapes
+  skins = body.Morph.all.map(morph => morph.skin)
+
+  // Each snake has one piece of felt for its body, and then one for its head.
+  felts = shapes.filter(shape => shape.part == "patch" and skins.has(shape.colour))
+  expect felts.size == 2 * canon.voices.size
+  for i, voice in canon.voices {
+    snake = Body.new(plan, i, voice.notes)
+    for quarter in 4 * voice.waking.tick + 1..4 * canon.end() {
+      expect felts[2 * i].covers(snake.spine_at(plan.x(0) + plan.tick_width * F64(quarter) / 4.0))
+    }
+  }
+}
+
+test "a body is whole through a rest, and across the widest leap" {
+  set_time_limit(120s)
+  check_bodies_are_whole(each("c...............", "C,c'''", "c'''C,.c'''--C,\n C,.c'''"))
+}
+
+fn check_backs_stay_apart(text: Str) {
+  canon = score.compose(den.parse(text))
+  plan = Layout.new(canon)
+  lanes = List.filled_by(canon.voices.size, i => i).sorted_by(i => canon.voices[i].snake.depth)
+  bodies = lanes.map(i => Body.new(plan, i, canon.voices[i].notes))
+  for half in 0..2 * canon.end() {
+    var above = 0.0
+    for at, snake in bodies {
+      if half < 2 * canon.voices[lanes[at]].waking.tick { continue }
+      y = snake.spine_at(plan.x(0) + plan.tick_width * F64(half) / 2.0).y
+      expect y > above + 0.99 * plan.step
+      above = y
+    }
+  }
+}
+
+test "backs never cross" (lines: Scribbles) { check_backs_stay_apart(scribbles.typed(lines)) }
+
+test "a quick snake doesn't cross a slow one that's resting" {
+  check_backs_stay_apart("C,{".".repeat(30)}\n c'''")
 }
 
 // Returns the name of each part that's painted at this point, from the back to the front.
