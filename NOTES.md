@@ -57,7 +57,8 @@ None.
 - Every piece has the same peak level, so the larger the crowd, the softer its first groan.
 - A longer piece has a wider cloth. Rather than let a step of the scale fall below 12 units, the
   cloth grows taller, from 2,200 units up to 8,800, with the cliff, sun and border to fit. Only then
-  do the snakes get slimmer.
+  do the snakes get slimmer. The sun stays round, so a taller cloth is wider too, and a short piece
+  is stretched to reach past the sun's rim.
 - A body is unbroken through a rest and across any leap. No thread reaches into a rest, and its bare
   back is over twice as long as any needle hole. For that, a den with a rest may get smaller holes,
   and a snake with a short note beside a rest may get a finer back thread.

@@ -2,7 +2,7 @@
 import math { tau }
 import random { Rng }
 import ./cloth { Cloth, Point, point }
-import ./layout { ground, margin }
+import ./layout { margin, usual_ground }
 
 const greys: [Str] = ["#b9bab6", "#a3a6a6", "#8f9396", "#7c8187", "#6a7078", "#5a6069"]
 const knot_size = 17.0
@@ -11,13 +11,20 @@ const row_height = 15.0
 // The title needs the sky above this.
 const highest_summit = 390.0
 
-// One layer of rock, which runs from the left margin to `face`.
-data Bed { top: F64, rows: Int, face: F64 }
+// One layer of rock, which runs from the left margin to `face`, in a cliff that stands on `ground`.
+data Bed { top: F64, rows: Int, face: F64, ground: F64 }
 
 fn Bed.bottom(self) -> F64 { @top + row_height * F64(@rows) + 5.0 }
 
+// How far a bed may jut out beyond the one above. A taller cliff has more beds, and heads nearer to
+// its foot, so it's steeper, or it would reach the head of a snake that wakes late.
+fn most_jut(ground: F64) -> F64 {
+  if ground == usual_ground { return 60.0 }
+  30.0 * (usual_ground - highest_summit) / (ground - highest_summit)
+}
+
 // Each bed covers the hollows that are in it, and bears the whole of the bed above.
-fn lay_beds(hollows: [Point], edit rng: Rng) -> List<Bed> {
+fn lay_beds(hollows: [Point], ground: F64, edit rng: Rng) -> List<Bed> {
   highest = hollows.min_by(hollow => hollow.y) else panic("a den has a snake")
   var beds = List<Bed>(), face = 0.0, top = max(highest.y - 600.0, highest_summit)
   while top < ground - row_height {
@@ -25,9 +32,9 @@ fn lay_beds(hollows: [Point], edit rng: Rng) -> List<Bed> {
       face = max(face, hollow.x + 230.0 - 2.0 * max(hollow.y - top - 230.0, 0.0))
     }
 
-    face = max(face, highest.x) + 60.0 * rng.float()
+    face = max(face, highest.x) + most_jut(ground) * rng.float()
     rows_left = ((ground - top) / row_height).to_int_clamped()
-    bed = Bed { top, rows: min(3 + rng.below(9), rows_left), face }
+    bed = Bed { top, rows: min(3 + rng.below(9), rows_left), face, ground }
     top = bed.bottom()
     beds.push(bed)
   }
@@ -37,7 +44,7 @@ fn lay_beds(hollows: [Point], edit rng: Rng) -> List<Bed> {
 
 // Bends level beds and upright joints, which would look like a wall. The edges at the margin and
 // the ground stay put.
-fn folded(at: Point) -> Point {
+fn folded(at: Point, ground: F64) -> Point {
   sideways = 26.0 * (at.y / 47.0 + at.x / 130.0).sin() + 8.0 * (at.y / 17.0).sin()
   down = 30.0 * (at.x / 190.0 + at.y / 310.0).sin() + 9.0 * (at.x / 61.0 - at.y / 140.0).sin()
   at + point(sideways * min((at.x - margin) / 250.0, 1.0), down * min((ground - at.y) / 300.0, 1.0))
@@ -69,7 +76,7 @@ fn Bed.outline(self) -> List<Point> {
   for side in 0..3 {
     pieces = ((corners[side + 1] - corners[side]).length() / row_height).to_int_clamped()
     for i in 0..=pieces {
-      outline.push(folded(corners[side].mix(corners[side + 1], F64(i) / F64(pieces))))
+      outline.push(folded(corners[side].mix(corners[side + 1], F64(i) / F64(pieces)), @ground))
     }
   }
 
@@ -86,7 +93,7 @@ fn Bed.sew(self, edit linen: Cloth, lightest: Int, edit rng: Rng) {
     shade = lightest + rng.below(3)
     for knot in @block(left, right, edit rng) {
       is_shaded = rng.chance((knot.y - @top) / (@bottom() - @top))
-      by_shade[if is_shaded { shade + 1 } else { shade }].push(folded(knot))
+      by_shade[if is_shaded { shade + 1 } else { shade }].push(folded(knot, @ground))
     }
 
     left = right
@@ -100,7 +107,7 @@ fn Bed.sew_snow(self, edit linen: Cloth, from_x: F64, rows: Int, edit rng: Rng) 
   for row in 0..rows {
     var x = from_x
     while x < @face - 12.0 - 22.0 * F64(row) {
-      knots.push(folded(point(x, @top + 8.0 - 11.0 * F64(row) - 4.0 * rng.float())))
+      knots.push(folded(point(x, @top + 8.0 - 11.0 * F64(row) - 4.0 * rng.float()), @ground))
       x += 13.0
     }
   }
@@ -115,9 +122,9 @@ fn sew_hollow(edit linen: Cloth, centre: Point, radius: F64) {
 }
 
 // Returns the x at which the foot of the cliff ends. The rock darkens with depth.
-pub fn sew(edit linen: Cloth, hollows: [Point], hollow_radius: F64) -> F64 {
+pub fn sew(edit linen: Cloth, ground: F64, hollows: [Point], hollow_radius: F64) -> F64 {
   var rng = random.new(4)
-  beds = lay_beds(hollows, edit rng)
+  beds = lay_beds(hollows, ground, edit rng)
   for i, bed in beds { bed.sew(edit linen, 3 * i / beds.size, edit rng) }
   beds[0].sew_snow(edit linen, margin + 8.0, 4, edit rng)
   for i in 1..beds.size { beds[i].sew_snow(edit linen, beds[i - 1].face, 2, edit rng) }
@@ -126,10 +133,20 @@ pub fn sew(edit linen: Cloth, hollows: [Point], hollow_radius: F64) -> F64 {
 }
 
 test "every snake begins well inside the rock" (first: (u16, u8), others: List<(u16, u8)>) {
-  hollows = (others + [first]).map(((x, y)) => point(380.0 + F64(x), 400.0 + 5.0 * F64(y)))
+  (ground, spacing) = each((usual_ground, 5.0), (8560.0, 31.0))
+  hollows = (others + [first]).map(((x, y)) => point(380.0 + F64(x), 400.0 + spacing * F64(y)))
   var rng = random.new(4)
-  beds = lay_beds(hollows, edit rng)
+  beds = lay_beds(hollows, ground, edit rng)
   for hollow in hollows {
     expect beds.any(bed => bed.top <= hollow.y <= bed.bottom() and hollow.x + 200.0 < bed.face)
+  }
+}
+
+// The shortest snake is 600 units long, and a fold moves the rock by up to 34.
+test "a taller cliff stops short of the heads, however late the snakes wake" {
+  for added in 1..=600 {
+    (ground, hollow) = (usual_ground + 11.0 * F64(added), point(9000.0, 500.0 + F64(added)))
+    var rng = random.new(4)
+    expect lay_beds([hollow], ground, edit rng).all(bed => bed.face + 34.0 < hollow.x + 600.0)
   }
 }

@@ -5,21 +5,28 @@ import ./scale
 import ./score { Score, Voice }
 import ./warming { Note, Stage }
 
-pub const height = 2200.0
 pub const margin = 100.0
-pub const ground = 1960.0
+pub const usual_height = 2200.0
+pub const usual_ground = 1960.0
 
-const field_top = 480.0
-const field_bottom = 1800.0
+// The field is the part of the cloth that the lanes share.
+const usual_field_top = 480.0
+const usual_field_height = 1320.0
+
+// A taller cloth adds a tenth as much sky as field, so this makes it four times the usual height.
+const most_added_field = 6000.0
+
 const first_tick_x = 380.0
 const narrowest_tick = 7.5
 const narrowest_score = 2400.0
 const tallest_step = 24.0
+const shortest_step = 12.0  // Until the cloth can grow no taller.
 const steps_between_lanes = 5
 const steps_between_heads = 4
 const steps_climbed = Stage.basking.octaves_up * scale.steps_per_octave
 
 pub data Layout {
+  height: F64,
   tick_width: F64,
   step: F64,             // The height of one step of the scale. It sets the size of the snakes too.
   baselines: List<F64>,  // For each voice, where pitch 0 would be.
@@ -73,16 +80,26 @@ fn stack_lanes(score: Score) -> (List<Int>, Int) {
   (baselines, lane_top - steps_between_lanes + steps_climbed)
 }
 
-// The cloth grows wider for a long piece, and the snakes grow slimmer in a crowded den.
+// The cloth grows wider for a long piece, and taller for a crowd or wide leaps. Once it's as tall
+// as it may be, the snakes grow slimmer.
 pub fn Layout.new(score: Score) -> Layout {
   (lanes, steps) = stack_lanes(score)
-  step = min(tallest_step, (field_bottom - field_top) / F64(steps + steps_between_lanes))
-  top = (field_top + field_bottom - step * F64(steps)) / 2.0
+  steps_in_field = F64(steps + steps_between_lanes)
+  added_field = (shortest_step * steps_in_field - usual_field_height).clamp(0.0, most_added_field)
+  added_sky = added_field / 10.0  // For the longer rays of a larger sun.
+  (field_top, field_height) = (usual_field_top + added_sky, usual_field_height + added_field)
+  step = min(tallest_step, field_height / steps_in_field)
+  top = (2.0 * field_top + field_height - step * F64(steps)) / 2.0
   baselines = lanes.map(baseline => top + step * F64(baseline))
-  tick_width = max(narrowest_tick, narrowest_score / F64(score.end()))
+
+  // The sun's radius grows by up to half of the added field, and a short piece has to reach past
+  // it.
+  tick_width = max(narrowest_tick, (narrowest_score + added_field / 2.0) / F64(score.end()))
   has_rests = score.voices.any(voice => voice.snake.tune.any(tone => tone.rest > 0))
-  Layout { tick_width, step, baselines, has_rests }
+  Layout { height: usual_height + added_sky + added_field, tick_width, step, baselines, has_rests }
 }
+
+pub fn Layout.ground(self) -> F64 { @height - (usual_height - usual_ground) }
 
 pub fn Layout.x(self, tick: Int) -> F64 { first_tick_x + @tick_width * F64(tick) }
 

@@ -2,7 +2,7 @@
 import math { pi, tau }
 import random { Rng }
 import ./cloth { Cloth, Point, Stitch, around, point }
-import ./layout { ground, margin }
+import ./layout { margin }
 
 const petal_colours: [Str] = ["#8f6bc0", "#e2a72b", "#d4607a", "#5f8fcf"]
 
@@ -38,7 +38,7 @@ fn sew_flower(edit linen: Cloth, root: Point, height: F64, colour: Str, edit rng
 }
 
 // `clearance` says how tall a flower at some x may grow without touching a snake.
-pub fn sew(edit linen: Cloth, cliff_foot: F64, clearance: fn(F64) -> F64) {
+pub fn sew(edit linen: Cloth, ground: F64, cliff_foot: F64, clearance: fn(F64) -> F64) {
   var rng = random.new(5)
   right = linen.width - margin - 20.0
   var x = cliff_foot + 110.0, flowers = 0

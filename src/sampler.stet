@@ -31,11 +31,11 @@ fn running_stitch(from: Point, to: Point) -> List<Stitch> {
 }
 
 // Spells out the den in one row under the grass, each tune in its snake's colour.
-fn sew_tunes(edit linen: Cloth, canon: Score) {
+fn sew_tunes(edit linen: Cloth, ground: F64, canon: Score) {
   gap = 3
   letters = F64(canon.voices.sum(voice => voice.snake.spelling.size + gap) - gap)
   letter_width = min(66.0, (linen.width - 3.0 * layout.margin) / letters)
-  var corner = point((linen.width - letters * letter_width) / 2.0, layout.ground + 45.0)
+  var corner = point((linen.width - letters * letter_width) / 2.0, ground + 45.0)
   for i, voice in canon.voices {
     spelling = voice.snake.spelling
     lettering.write(
@@ -49,20 +49,22 @@ fn sew_tunes(edit linen: Cloth, canon: Score) {
   }
 }
 
-fn room_below(bodies: [Body], x: F64) -> F64 {
-  var room = layout.ground
-  for snake in bodies { room = min(room, layout.ground - snake.spine_at(x).y) }
+fn room_below(bodies: [Body], ground: F64, x: F64) -> F64 {
+  var room = ground
+  for snake in bodies { room = min(room, ground - snake.spine_at(x).y) }
   room
 }
 
 pub fn embroider(canon: Score) -> Text {
   plan = Layout.new(canon)
   bodies = List.filled_by(canon.voices.size, i => Body.new(plan, i, canon.voices[i].notes))
-  daylight = Sun.around_heads(bodies.map(snake => snake.head_centre()))
-  var linen = Cloth.new(daylight.right_edge() + 1.3 * layout.margin, layout.height)
+  daylight = Sun.around_heads(plan, bodies.map(snake => snake.head_centre()))
+  var linen = Cloth.new(daylight.right_edge() + 1.3 * layout.margin, plan.height)
+  ground = plan.ground()
   daylight.sew(edit linen)
-  cliff_foot = cliff.sew(edit linen, bodies.map(snake => snake.coil_centre()), 4.0 * plan.step)
-  meadow.sew(edit linen, cliff_foot, x => 0.65 * room_below(bodies, x))
+  hollows = bodies.map(snake => snake.coil_centre())
+  cliff_foot = cliff.sew(edit linen, ground, hollows, 4.0 * plan.step)
+  meadow.sew(edit linen, ground, cliff_foot, x => 0.65 * room_below(bodies, ground, x))
   for i, snake in bodies {
     call = waking_call(canon, plan, i) else continue
     linen.sew("call", "#e0261c", 0.5 * plan.step, running_stitch(call, snake.coil_centre()))
@@ -74,7 +76,7 @@ pub fn embroider(canon: Score) -> Text {
   for i, snake in bodies { snake.sew_back(edit linen, plan, canon.voices[i].notes) }
 
   lettering.write(edit linen, title.upper_ascii(), "#a8352b", point(170.0, 170.0), square: 15.0)
-  sew_tunes(edit linen, canon)
+  sew_tunes(edit linen, ground, canon)
   lettering.sew_border(edit linen)
   linen.svg(title)
 }

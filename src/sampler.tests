@@ -232,7 +232,8 @@ fn check_sun(text: Str) {
 }
 
 test "snakes that wake just before the chord get clear of the cliff" {
-  check_sun("c\n" + "{" ".repeat(20)}d\n".repeat(40))
+  set_time_limit(120s)
+  check_sun("c\n" + "{" ".repeat(20)}d\n".repeat(each(15, 40, 120)))
 }
 
 test "every snake ends in the sun" (lines: Scribbles) {
@@ -269,15 +270,32 @@ test "a red thread leads from the note that wakes a neighbour" {
   expect (call[call.size - 1][1] - coil).length() < 14.0
 }
 
-test "the scenery stays inside the border" {
-  canon = score.compose(den.parse(each("@", "@/\n".repeat(40), "{" ".repeat(30)}d\nc")))
-  svg = embroider(canon)
-  width = svg.split('"').get(3)?.words().get(2)?.to_float() else panic("no viewBox")
-  for part in ["petals", "grass", "knots", "ray", "letters", "tongue"] {
-    points = read_paths(svg, part).flat_map(path => path.flat_map(stitch => stitch))
+fn check_scenery(text: Str) {
+  picture = viewing.view(embroider(score.compose(den.parse(text))))
+  (width, height) = (picture.size.x, picture.size.y)
+  for part in ["petals", "grass", "knots", "sun", "ray", "letters", "tongue", "satin"] {
+    points = picture.shapes.filter(shape => shape.part == part).flat_map(shape => copy shape.points)
     expect points.size > 0
-    expect points.all(at => 80.0 < at.x < width - 80.0 and 80.0 < at.y < layout.height - 80.0)
+    expect points.all(at => 80.0 < at.x < width - 80.0 and 80.0 < at.y < height - 80.0)
+
+    // The cliff and the grass stand on the ground, and the tunes are spelled out under it.
+    lowest = points.max_by(at => at.y)?.y else panic("there are points")
+    if part is "knots" | "grass" { expect lowest.is_near(height - 240.0, 30.0) }
+    if part == "letters" { expect lowest > height - 200.0 }
   }
+
+  border = picture.shapes.filter(shape => shape.part == "border").map(shape => shape.points[0])
+  expect border.all(at => min(min(at.x, width - at.x), min(at.y, height - at.y)) < 80.0)
+  expect border.any(at => at.x > width - 80.0 and at.y > height - 80.0)
+}
+
+test "the scenery stays inside the border" {
+  check_scenery(each("@", "@/\n".repeat(40), "{" ".repeat(30)}d\nc"))
+}
+
+test "so it does with heads at the ends of the organ, and on the tallest cloth" {
+  set_time_limit(120s)
+  check_scenery(each("g''C,", "C,c'''", "g''\n c'''C,", "C,c'''\n".repeat(5), "c\n".repeat(120)))
 }
 
 fn check_faces_are_seen(text: Str) {

@@ -1,24 +1,27 @@
 // The sun, which is sewn wide enough to hold every head.
 import math { tau }
 import ./cloth { Cloth, Point, Stitch, around, point }
-import ./layout { ground }
+import ./layout { Layout }
 
-pub data Sun { centre: Point, radius: F64 }
+// The rays are `ray_scale` times their usual size, and none goes below `ground`.
+pub data Sun { centre: Point, radius: F64, ray_scale: F64, ground: F64 }
 
 const golds: [Str] = ["#fff0a8", "#fee27c", "#fbd055", "#f6ba3a", "#efa02c"]
 const ray_length = 190.0
 
 // The heads are all at one x, since the chord ends together.
-pub fn Sun.around_heads(heads: [Point]) -> Sun {
+pub fn Sun.around_heads(plan: Layout, heads: [Point]) -> Sun {
   heights = heads.map(head => head.y).sorted_by(y => y)
   (top, bottom) = (heights[0], heights[heights.size - 1])
   Sun {
     centre: point(heads[0].x, (top + bottom) / 2.0),
     radius: max(260.0, (bottom - top) / 2.0 + 90.0),
+    ray_scale: plan.height / layout.usual_height,
+    ground: plan.ground(),
   }
 }
 
-pub fn Sun.right_edge(self) -> F64 { @centre.x + @radius + ray_length }
+pub fn Sun.right_edge(self) -> F64 { @centre.x + @radius + @ray_scale * ray_length }
 
 // Rings of long-and-short stitch, which blend into one another.
 fn Sun.sew_disc(self, edit linen: Cloth) {
@@ -49,14 +52,15 @@ fn Sun.sew_rays(self, edit linen: Cloth, colour: Str, length: F64, turn: F64) {
   var stitches = List<Stitch>()
   for ray in 0..20 {
     angle = tau * (F64(ray) + turn) / 20.0
-    tip = around(@centre, @radius + length, angle)
-    if tip.y > ground { continue }
+    tip = around(@centre, @radius + @ray_scale * length, angle)
+    if tip.y > @ground { continue }
     for thread in -4..=4 {
-      stitches.push([around(@centre, @radius + 22.0, angle + 0.015 * F64(thread)), tip])
+      base = around(@centre, @radius + @ray_scale * 22.0, angle + 0.015 * F64(thread))
+      stitches.push([base, tip])
     }
   }
 
-  linen.sew("ray", colour, 6.0, stitches)
+  linen.sew("ray", colour, @ray_scale * 6.0, stitches)
 }
 
 pub fn Sun.sew(self, edit linen: Cloth) {
