@@ -135,3 +135,23 @@ pub proof fn every_note_is_found(score: Score, voice: Int, note: Int, tick: Int)
   singer = score.voices[voice]
   warming.notes_are_in_order(singer.notes, singer.snake.tune, singer.waking.tick, score.close)
 }
+
+// For all of a written rest, at any speed, the organ is given nothing to play for that snake, and
+// no note begins that could wake a neighbour or be stitched. Only the chord cuts a rest short.
+pub proof fn every_rest_is_silent(score: Score, voice: Int, note: Int, tick: Int) {
+  require 0 <= voice < score.voices.size, 0 <= note < score.voices[voice].notes.size
+  require tick < score.close and is_in_rest_after(score.voices[voice], note, tick)
+  claim score.voices[voice].note_at(tick) is none
+  claim every other in score.voices[voice].notes { other.end <= tick or tick < other.start }
+
+  singer = score.voices[voice]
+  warming.notes_are_in_order(singer.notes, singer.snake.tune, singer.waking.tick, score.close)
+}
+
+spec fn is_in_rest_after(singer: Voice, note: Int, tick: Int) -> Bool {
+  require 0 <= note < singer.notes.size
+
+  (sung, tone) = (singer.notes[note], singer.snake.tune[note % singer.snake.tune.size])
+  beat = sung.stage.beat_ticks
+  tone.beats * beat <= tick - sung.start < (tone.beats + tone.rest) * beat
+}

@@ -64,9 +64,9 @@ spec fn is_sung_from(note: Note, tone: Tone, close: Int) -> Bool {
     and note.end == min(note.start + tone.beats * note.stage.beat_ticks, close)
 }
 
-// Whether the next note comes just as `tone`'s rest ends, unless `close` comes first.
-spec fn is_rested_after(note: Note, next: Note, tone: Tone, close: Int) -> Bool {
-  next.start == min(note.end + tone.rest * note.stage.beat_ticks, close)
+// When the rest after `note` is over, which is at once if `tone` has none.
+spec fn rest_end(note: Note, tone: Tone, close: Int) -> Int {
+  min(note.end + tone.rest * note.stage.beat_ticks, close)
 }
 
 // Whether `notes` repeat `tune` from `wakes` with no gap but its rests, and end with one that's
@@ -82,7 +82,7 @@ pub spec fn is_song(notes: [Note], tune: Tune, wakes: Int, close: Int) -> Bool {
       notes[i].start < notes[i].end <= notes[i + 1].start
         and notes[i].stage == stage_in(i / tune.size)
         and is_sung_from(notes[i], tune[i % tune.size], close)
-        and is_rested_after(notes[i], notes[i + 1], tune[i % tune.size], close)
+        and notes[i + 1].start == rest_end(notes[i], tune[i % tune.size], close)
     }
 }
 
@@ -100,6 +100,15 @@ pub fn sing(tune: Tune, wakes: Int, close: Int, chord_pitch: Pitch) -> List<Note
 
   var notes = List<Note>(), start = wakes
   while start < close {
+    invariant start <= close and wakes == if notes.is_empty() { start } else { notes[0].start }
+    invariant every i in 0..notes.size {
+      next_start = if i + 1 < notes.size { notes[i + 1].start } else { start }
+      notes[i].start < notes[i].end <= next_start
+        and notes[i].stage == stage_in(i / tune.size)
+        and is_sung_from(notes[i], tune[i % tune.size], close)
+        and next_start == rest_end(notes[i], tune[i % tune.size], close)
+    }
+
     tone = tune[notes.size % tune.size]
     stage = stage_in(notes.size / tune.size)
     end = min(start + tone.beats * stage.beat_ticks, close)
