@@ -27,12 +27,23 @@ Each line is a snake. This is the bundled example:
               E///-\\
                 g/\\\/
 
+And this is examples/mary.den, which has "Mary had a little lamb" over two accompanying snakes:
+
+    e\\/ | e==- | d==- | eg=- | e\\/ | e=== | d=/\ | @--.
+        G,-C- | G,-D. | C-G,- | C--.
+            E.G= | E.C'. | D.G= | E--.
+
 | Type | For |
 |-|-|
 | `C D E G A` | a head, which is the tune's first note. These five notes are the whole scale |
 | `c d e g a` | a head an octave higher. `@` is the same as `c` |
 | `/` and `\` | a note one step higher or lower |
-| `-` | holding the note for another beat |
+| a letter or `@`, after the head | that very note |
+| `'` and `,` | raising or lowering a letter or an `@` by an octave, heads included. Each touches its note or another of these two. The compass is from `C,` to `c'''` |
+| `=` | striking the last note again |
+| `.` | resting for a beat. After a rest, `/`, `\` and `=` go from the last note struck |
+| `-` | holding the note or the rest for another beat |
+| `\|`, a space or a tab | laying out a tune. They take no time, so `E\|-` is one held note |
 | an indent | burying the snake. The thaw takes one slow beat, 2.56 seconds, to sink one space |
 | `#` | a comment, to the end of the line. It begins the line, or follows a space or a tab. The scale has no sharps, so `C#` is a mistake |
 
@@ -44,23 +55,27 @@ neighbour wakes on the next slow beat.
 ## Reading the sampler
 Each snake pours from an icy hollow in the cliff to the sun, and deeper snakes begin lower. Each
 yellow or cream stitch on its back is one note. The stitch spans the note's time, from left to
-right, and its middle is at the note's pitch, measured in that snake's own lane. A red thread leads
-from a note to the neighbour that it woke.
+right, and its middle is at the note's pitch, measured in that snake's own lane. A bare stretch of
+back, longer than the needle holes between stitches, is a rest. A red thread leads from a note to
+the neighbour that it woke. Wide leaps or a crowd make the cloth taller, up to four times.
 
 Beware that a huge piece gets a huge sampler. A thousand snakes make an SVG of about 160 MB, and the
 longest wait makes one of about 600 MB, which takes 2 GB of memory.
 
 ## What's proved, and what's tested
 These are proved of the score, from which both files are made:
-- Every snake that was read repeats its tune, with no gap, from its waking to the closing chord. The
-  steps and the rhythm are the same at every stage, except that the chord may cut the last repeat
-  short.
+- Every snake that was read repeats its tune, with no gap but its rests, from its waking to the
+  closing chord. The steps, the leaps, the rests and the rhythm are the same at every stage, except
+  that the chord may cut the last repeat short.
+- For all of a rest's time, at every speed, its snake has no note to be sounded, to be stitched or
+  to wake a neighbour.
 - Each stage is twice as fast as the one before and an octave higher. From one repeat to the next, a
   snake never cools or skips a stage.
 - A snake wakes when the thaw reaches its depth, or earlier, one slow beat after a neighbour sings
   its head's note in any octave. It wakes for no other reason, and sleeps through neither.
-- All the snakes begin and end their last note together, and it's a C, an E or a G. That three
-  snakes make the whole chord, each near its own head, is only tested.
+- All the snakes begin and end their last note together, resting or not, and it's a C, an E or a G.
+  Given a head and a letter, the pitch that's chosen is the nearest that the organ has. That each
+  snake goes by its own head, and that three make the whole chord, is only tested.
 - By then every snake is fully warm, and has basked for four whole repeats. The chord falls on the
   first slow beat that allows this.
 - A den is refused as too long just when its chord would end after the limit.
@@ -73,20 +88,24 @@ The proofs begin with the snakes as they were read, and stop at the score. They 
 panic. All that comes before and after is only tested:
 - **The den.** Reading it, pointing out a mistake's line and column, and knowing which file it came
   from, through links and `- < my.den` too. Each ASCII key that's typed into a snake is played or
-  pointed out. An output with a snake in it is refused, whichever den is played. Drawn dens, of up
-  to twelve snakes and sixty marks in a tune, give the same score as a tick-by-tick model.
+  pointed out. Two spellings of a tune are read alike. An output with a snake in it is refused,
+  whichever den is played. Drawn dens, of up to twelve snakes and sixty marks in a tune, give the
+  same score as a tick-by-tick model.
 - **The organ.** It plays each snake of twelve, and the first and last of 130. A held note is
-  unbroken.
-- **The finished WAV.** In twelve dens, which between them use every pipe, each beat of each note
-  has that note's frequency. The example grows louder in each quarter, and 49 other dens end louder
-  than they began. The limit on length is what a WAV can hold. These are measurements: in a great
-  crowd, an ear may not pick out a note that's there.
+  unbroken, a repeated note is a new sound, and a rest is silent.
+- **The finished WAV.** In eighteen dens, which between them use every pipe, each beat of each note
+  has that note's frequency. The example grows louder in each quarter, and 57 other dens end louder
+  than they began. Two that rest long before the chord still open audibly. The limit on length is
+  what a WAV can hold. These are measurements: in a great crowd, an ear may not pick out a note
+  that's there.
 - **The finished SVG,** read in the order that it's painted, for drawn dens and crowds of forty.
   Each note has one back stitch, which spans its time but for the needle holes, has its middle at
-  its pitch, and isn't covered there. Every snake begins in the cliff and ends in the sun, with both
-  eyes showing.
+  its pitch, and isn't covered there. No thread reaches into a rest, and backs never cross. Every
+  snake begins in the cliff and ends in the sun, with both eyes showing. In a few chosen dens,
+  bodies are whole through rests and the widest leap, and the scenery fits the tallest cloth.
 - **The files.** They hold that sound and that sampler, and other readers open both. Two names for
   one file are refused, and a sampler on standard output has nothing after it. An output that can't
   be saved, in any of sixteen ways, changes no file. Permissions are tried on a simulated disk.
+  Three dens from before there were leaps and rests still make the same bytes.
 
 Every sample is checked for clipping as it's written.

@@ -11,8 +11,11 @@ const example: Str = embed "../examples/narcisse.den"
 // Turns a den of snakes into an organ canon and an embroidered score.
 //
 // Each line of DEN is a snake, such as g//-\. Its head is its first note: one of C D E G A, or
-// c d e g a an octave up, or @ for c. After that, / rises, \ falls and - holds. Indent a line to
-// bury it deeper.
+// c d e g a an octave up, or @ for c. After that, each of these takes a beat: / rises, \ falls,
+// a letter or @ strikes that very note, = strikes the last note again, . rests, and - holds a note
+// or a rest. Right after a letter or @, each ' raises it an octave and each , lowers it, from C,
+// up to c'''. Bars (|), spaces and tabs take no time, as in E\\/ | E==- | D==- | EG=-
+// Indent a line to bury it deeper.
 data Options {
   den: cli.FileOrDash?,  // a file, or - for standard input; leave it out to hear an example
   wav: cli.File?,        // where to write the sound, in place of snakes.wav

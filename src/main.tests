@@ -27,6 +27,16 @@ test "the example begins with one snake, and has both kinds of waking" {
   expect voices.count(voice => voice.waking.cause is :thaw) == 3
 }
 
+const readme: Str = embed "../README.md"
+const mary: Str = embed "../examples/mary.den"
+
+test "the second example is as README.md shows it, and has three snakes and every kind of mark" {
+  voices = score.compose(den.parse(mary)).voices
+  expect voices.size == 3
+  expect mary.lines()[1..].all(line => readme.contains("\n    {line}\n"))
+  expect `/\-G@',=.| `.bytes.all(mark => voices.any(voice => voice.snake.spelling[1..].has(mark)))
+}
+
 test "a mistake in the den is pointed out, and nothing is written" with scenarios {
   with_tool(() => {
     expect run_command("-", input: "@/\n @/x\n") == CommandResult {

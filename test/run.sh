@@ -176,3 +176,6 @@ bad=pair/snakes.wav
 
 "$PROGRAM" --help > help
 grep -q 'Each line of DEN is a snake' help
+for lesson in 'that very note' '= strikes' '. rests' "' raises" ', lowers' 'Bars (|)'; do
+  grep -qF "$lesson" help
+done
