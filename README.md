@@ -59,8 +59,9 @@ right, and its middle is at the note's pitch, measured in that snake's own lane.
 back, longer than the needle holes between stitches, is a rest. A red thread leads from a note to
 the neighbour that it woke. Wide leaps or a crowd make the cloth taller, up to four times.
 
-Beware that a huge piece gets a huge sampler. A thousand snakes make an SVG of about 160 MB, and the
-longest wait makes one of about 600 MB, which takes 2 GB of memory.
+Beware that a huge piece gets a huge sampler. A thousand snakes make an SVG of about 330 MB, and the
+longest wait makes one of about 600 MB, which takes 2 GB of memory. If a crowd waits that long, its
+taller cliff takes about four times as much of both.
 
 ## What's proved, and what's tested
 These are proved of the score, from which both files are made:

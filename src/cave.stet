@@ -4,6 +4,10 @@ import ./organ { Frame, frames_per_second }
 // The time that an echo takes to fall by 60 dB.
 const decay_seconds = 3.2
 
+// An echo is dropped at 600 dB below a pipe. In a long rest it would otherwise sink to subnormal
+// floats and stay there, which makes the recording many times slower.
+const faintest = 1e-30
+
 // Primes, so that no two passages ring at the same pitches.
 const passage_frames: [Int] = [1327, 1637, 1951, 2311, 2689, 3079, 3499, 3989]
 
@@ -22,6 +26,7 @@ pub fn Cave.new() -> Cave {
 pub fn Cave.echo(edit self, dry: Frame) -> Frame {
   for edit passage in @passages {
     passage.muffled += 0.7 * (passage.air[passage.at] * passage.kept - passage.muffled)
+    if passage.muffled.abs() < faintest { passage.muffled = 0.0 }
   }
 
   // Taking twice the mean from each passage mixes them without adding energy.
@@ -49,4 +54,13 @@ test "a clap on one side echoes on the other, and dies away" {
 
   expect energy[0] > 0.001
   expect energy[3] < energy[0] / 100_000.0
+}
+
+// A rest may last for hours, and sums of the very smallest floats are many times slower.
+test "an echo ends in true silence" {
+  set_time_limit(120s)
+  var cave = Cave.new()
+  _ = cave.echo(Frame { left: 1.0 })
+  for _ in 0..40 * frames_per_second { _ = cave.echo(Frame {}) }
+  expect cave.passages.all(passage => passage.muffled == 0.0 and passage.air.all(air => air == 0.0))
 }
