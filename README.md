@@ -69,7 +69,7 @@ These are proved of the score, from which both files are made:
   closing chord. The steps, the leaps, the rests and the rhythm are the same at every stage, except
   that the chord may cut the last repeat short.
 - For all of a rest's time, at every speed, its snake has no note to be sounded, to be stitched or
-  to wake a neighbour.
+  to wake a neighbour. Only the chord cuts a rest short.
 - Each stage is twice as fast as the one before and an octave higher. From one repeat to the next, a
   snake never cools or skips a stage.
 - A snake wakes when the thaw reaches its depth, or earlier, one slow beat after a neighbour sings

@@ -172,6 +172,18 @@ test "a body is whole through a rest, and across the widest leap" {
   check_bodies_are_whole(each("c...............", "C,c'''", "c'''C,.c'''--C,\n C,.c'''"))
 }
 
+test "snakes that are slimmed on the tallest cloth keep their stitches, rests and faces" {
+  set_time_limit(120s)
+  text = "C,c'''=.\n".repeat(45)
+  expect Layout.new(score.compose(den.parse(text))).step < 6.0
+  check_backs(text)
+  check_backs_are_seen(text)
+  check_rests_are_bare(text)
+  check_backs_stay_apart(text)
+  check_sun(text)
+  check_faces_are_seen(text)
+}
+
 fn check_backs_stay_apart(text: Str) {
   canon = score.compose(den.parse(text))
   plan = Layout.new(canon)
