@@ -29,7 +29,6 @@ proof fn tone_begins(notes: [Note], tune: Tune, wakes: Int, close: Int, round: I
     // The note before is this round's previous tone, and it ends before the chord could cut it.
     at = round * tune.size + tone - 1
     prove at / tune.size == round and at % tune.size == tone - 1  // So `is_song` gives its length.
-    prove beats_in(tune[..tone]) <= beats_in(tune)
     prove ticks_before(round) * beats_in(tune) + stage_in(round).beat_ticks * beats_in(tune[..tone])
       <= way_to_sun(tune)
   } else if round > 0 {
