@@ -1,7 +1,10 @@
 # Notes
 
 ## Open questions about the spec
-None.
+- What should `--sun` do with a time at which some snake is still asleep or warming? The ticket
+  gives no earliest time, but keeps the pace and the wakings, so such a chord would break rule 3.
+  For now it's refused. A chord on the very beat that the last snake becomes warm is allowed, though
+  that snake then basks only in the chord. Should it have to bask for a note or a repeat first?
 
 ## Rules that must always hold
 1. My tune keeps its shape at every speed, leaps and rests included. Each stage plays the same steps
@@ -22,6 +25,11 @@ None.
 9. A rest is silent and bare. For all of its time, at every speed, its snake sounds no note, wakes
    nobody and has no back stitch.
 10. Two spellings of the same notes and rests give the same WAV.
+11. In a piece made with `--sun`, the chord falls within half a slow beat of my time.
+12. Up to the earlier of the two chords, each snake has the same notes at the same times with
+    `--sun` as without it.
+13. Without `--sun`, every den gives the same story, WAV and SVG as before there was that option,
+    byte for byte.
 
 ## Other rules that a user would notice
 - A hold is a tie. It makes the note before it a beat longer, so that it's one sound and one stitch,
@@ -44,14 +52,19 @@ None.
   nothing. A tab counts as four spaces.
 - Blank lines and comments don't separate neighbours. A line may end with LF, CR LF or a lone CR.
 - If the thaw and a neighbour would wake a snake on the same beat, the thaw gets the credit.
-- The chord falls on the first slow beat by which every snake has basked for four repeats. The
-  snakes take C, G and E by turns, resting or not, each at the nearest such pitch to its basking
-  head that the organ has. The organ doubles them in the octaves below, so a lone snake ends on
-  octaves of C.
+- Without `--sun`, the chord falls on the first slow beat by which every snake has basked for four
+  repeats.
+- A snake is fully warm once its last gliding repeat is over, rests included. A `--sun` whose slow
+  beat comes before that for any snake exits with 1, tells the earliest time that's late enough, and
+  writes nothing.
+- In the chord, the snakes take C, G and E by turns, resting or not, each at the nearest such pitch
+  to its basking head that the organ has. The organ doubles them in the octaves below, so a lone
+  snake ends on octaves of C.
 - A tune is refused if it would fall below C0 when frozen or rise above C9 when warm. That's the
   compass of a great organ, and it keeps every note audible. The first mark that leaves it is the
   mistake, even if the next would come back, as in `C,,'`.
 - A piece is refused if it's too long for a WAV, which holds about six and three quarter hours.
+  With `--sun` that goes by my time, however many digits it has, and not by the den's usual length.
 - An opening that wouldn't be 2 dB softer than the ending, such as a unison, is softened until it
   is.
 - Every piece has the same peak level, so the larger the crowd, the softer its first groan.
