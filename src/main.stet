@@ -1,5 +1,6 @@
 import cli
 import io
+import ./clock
 import ./den
 import ./sampler
 import ./score
@@ -157,6 +158,10 @@ fn main() -> u8 {
       cli.Error(e) => cli.report(e)
       io.Error(e) => io.report(2, "snakes: {e}")
       den.Mistake(e) => io.report(1, "snakes: {e}")
+      score.TooEarly(e) => io.report(
+        1,
+        "snakes: --sun has to be {clock.show(e.earliest)} or later, for every snake to be fully warm",
+      )
       score.TooLong(e) => io.report(
         1,
         "snakes: this spring would last {e.minutes()} minutes, which is more than a WAV can hold",

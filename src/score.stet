@@ -1,6 +1,7 @@
 // The whole canon. The sound and the sampler are both made from this one list of notes.
 part proofs/score
 
+import ./clock { Seconds }
 import ./den { Den, Snake }
 import ./scale { Letter }
 import ./waking { Waking, is_its_note }
@@ -19,8 +20,8 @@ pub type Score {
       and scale.letter(voice.notes[voice.notes.size - 1].pitch) is :c | :e | :g
   }
 
-  // Every snake is fully warm by then, and has basked for four whole rounds.
-  claim every voice in @voices { warming.has_basked(voice.notes, voice.snake.tune) }
+  // Every snake is fully warm by then.
+  claim every voice in @voices { warming.has_warmed(voice.notes, voice.snake.tune) }
 
   // A snake wakes with the thaw, or earlier at a note that a neighbour really sings in this score.
   claim every i in 0..@voices.size { wakes_for_a_reason(@voices, i) }
@@ -63,43 +64,83 @@ pub data TooLong { ticks: Int }
 
 pub fn TooLong.minutes(self) -> Int { @ticks * warming.tick_ms / 60_000 }
 
-// The first slow beat on which this snake could strike the chord.
-spec fn ready_at(snake: Snake, woken: Waking) -> Int {
-  (woken.tick + warming.way_to_sun(snake.tune)).ceil_div(slow_beat) * slow_beat
+// Some snake wouldn't be fully warm at the chord, unless the sun's time were `earliest` or later.
+pub data TooEarly { earliest: Seconds }
+
+const slow_beat_ms = slow_beat * warming.tick_ms
+
+// Returns its tick. A time just halfway between two slow beats takes the later.
+fn nearest_slow_beat(time: Seconds) -> Int {
+  (1000 * time + slow_beat_ms / 2) / slow_beat_ms * slow_beat
 }
 
-pub fn compose(snakes: Den, max_ticks: Int = Int.max_value()) -> Score {
+// The first time whose nearest slow beat is no earlier than the one at `tick`.
+fn first_time_for(tick: Int) -> Seconds {
+  require tick >= slow_beat
+
+  (tick * warming.tick_ms - slow_beat_ms / 2).ceil_div(1000)
+}
+
+// Unless the sun's time is given, even the last snake to warm has this many rounds of basking.
+const usual_basks = 4
+
+// The first slow beat by which this snake is fully warm, and has basked for `basks` rounds.
+spec fn ready_at(snake: Snake, woken: Waking, basks: Int) -> Int {
+  (woken.tick + warming.way_to_sun(snake.tune, basks)).ceil_div(slow_beat) * slow_beat
+}
+
+fn all_ready_at(snakes: Den, wakings: [Waking], basks: Size) -> Int {
+  require wakings.size == snakes.size, wakings.all(woken => woken.tick >= 0)
+  claim every i in 0..snakes.size { ready_at(snakes[i], wakings[i], basks) <= result }
+  claim any i in 0..snakes.size { ready_at(snakes[i], wakings[i], basks) == result }
+
+  var ready = 0
+  spec var latest = 0
+  for i, snake in snakes {
+    invariant 0 <= latest < snakes.size
+    invariant ready == if i == 0 { 0 } else { ready_at(snakes[latest], wakings[latest], basks) }
+
+    spec latest = if ready_at(snake, wakings[i], basks) >= ready { i } else { latest }
+    ready = max(ready, (wakings[i].tick + warming.ticks_to_sun(snake, basks)).round_up(slow_beat))
+  }
+
+  ready
+}
+
+fn closing_tick(snakes: Den, wakings: [Waking], sun: Seconds?) -> Int {
+  time = sun else return all_ready_at(snakes, wakings, usual_basks)
+  close = nearest_slow_beat(time)
+  all_warm = all_ready_at(snakes, wakings, basks: 0)
+  if close < all_warm { fail TooEarly { earliest: first_time_for(all_warm) } }
+  close
+}
+
+// `sun` is when the closing chord should fall, if the composer has said.
+pub fn compose(snakes: Den, sun: Seconds? = none, max_ticks: Int = Int.max_value()) -> Score {
   // No snake is left out.
   claim if succeeds {
     result.voices.size == snakes.size
       and every i in 0..snakes.size { result.voices[i].snake == snakes[i] }
   }
 
-  // The chord falls on the first slow beat by which every snake has basked.
-  claim if succeeds {
-    every voice in result.voices { ready_at(voice.snake, voice.waking) <= result.close }
-      and any voice in result.voices { ready_at(voice.snake, voice.waking) == result.close }
+  // With no time given, the chord falls on the first slow beat by which every snake has basked for
+  // four whole rounds.
+  claim if succeeds and sun is none {
+    every voice in result.voices { warming.has_basked(voice.notes, voice.snake.tune) }
+      and every voice in result.voices { ready_at(voice.snake, voice.waking, 4) <= result.close }
+      and any voice in result.voices { ready_at(voice.snake, voice.waking, 4) == result.close }
   }
 
-  // A den is refused only if one of its snakes couldn't finish in time.
+  // With no time given, a den is refused only if one of its snakes couldn't finish in time.
   claim if succeeds { result.end() <= max_ticks }
-  claim if fails {
+  claim if fails and sun is none {
     any i in 0..snakes.size {
-      ready_at(snakes[i], waking.wake(snakes)[i]) + chord_ticks > max_ticks
+      ready_at(snakes[i], waking.wake(snakes)[i], 4) + chord_ticks > max_ticks
     }
   }
 
   wakings = waking.wake(snakes)
-  var close = 0
-  spec var latest = 0
-  for i, snake in snakes {
-    invariant 0 <= latest < snakes.size
-    invariant close == if i == 0 { 0 } else { ready_at(snakes[latest], wakings[latest]) }
-
-    spec latest = if ready_at(snake, wakings[i]) >= close { i } else { latest }
-    close = max(close, (wakings[i].tick + warming.ticks_to_sun(snake)).round_up(slow_beat))
-  }
-
+  close = closing_tick(snakes, wakings, sun)
   if close + chord_ticks > max_ticks { fail TooLong { ticks: close + chord_ticks } }
 
   var voices = List<Voice>()
@@ -111,9 +152,6 @@ pub fn compose(snakes: Den, max_ticks: Int = Int.max_value()) -> Score {
   }
 
   proof wakings_are_heard(voices, snakes, wakings, close)
-
-  // This is the snake that the chord waited for.
-  prove ready_at(voices[latest].snake, voices[latest].waking) == close
   Score { voices, close }
 }
 

@@ -63,8 +63,8 @@ fn Acting.sing_beat(edit self, line: Scribble) -> Int? {
   @pitch + 5 * warmth
 }
 
-fn check_against_model(lines: [Scribble]) {
-  score = compose(den.parse(scribbles.typed(lines)))
+fn check_against_model(lines: [Scribble], sun: Seconds? = none) {
+  score = compose(den.parse(scribbles.typed(lines)), sun)
   for i, actor in act_out(lines, score.close) {
     notes = score.voices[i].notes
     expect notes[..notes.size - 1].map(note => (note.start, Int(note.pitch))) == actor.struck
@@ -110,4 +110,80 @@ test "a snake that's resting when the chord falls still joins it" {
   score = compose(den.parse("c...\na''...\nc'''..."))
   expect score.voices.all(voice => voice.note_at(score.close - 1) is none)
   expect score.voices.filter_map(voice => voice.note_at(score.close)?.pitch) == [30, 43, 42]
+}
+
+test "the chord falls on the slow beat nearest the sun's time, or the later of two as near" {
+  snakes = den.parse("c/.")
+  expect [30, 31, 32, 33, 34, 35, 96].map(sun => compose(snakes, sun).close / 16)
+    == [12, 12, 13, 13, 13, 14, 38]
+}
+
+// The second snake is asleep until 0:25, frozen until 0:30, and gliding from 0:35 to 0:38.
+test "a time at which a snake is asleep or still warming is refused" {
+  expect compose(den.parse("c\n          d/"), sun: each(0..38)) fails TooEarly { earliest: 38 }
+}
+
+test "the chord may fall just as the last snake becomes warm, but not in its last gliding rest" {
+  snakes = den.parse("c{".".repeat(15)}")
+  notes = compose(snakes, sun: 102).voices[0].notes
+  expect notes.last_items(2).map(note => (note.start, note.stage))
+    == [(608, :gliding), (640, :basking)]
+  expect compose(snakes, sun: 101) fails TooEarly { earliest: 102 }
+}
+
+test "the limit on length goes by the sun's time, and not by the den's usual length" {
+  snakes = den.parse("c-------")
+  expect compose(snakes, max_ticks: 368) fails TooLong { ticks: 384 }
+  expect compose(snakes, sun: 55, max_ticks: 368).end() == 368
+  expect compose(snakes, sun: 56, max_ticks: 368) fails TooLong { ticks: 384 }
+}
+
+// The notes that begin before `tick`, as far as they've sounded by then.
+fn sung_by(voice: Voice, tick: Int) -> List<Note> {
+  voice.notes
+    .filter(note => note.start < tick)
+    .map(note => Note { ..note, end: min(note.end, tick) })
+}
+
+fn check_sun_against_model(lines: [Scribble], sun: Seconds) {
+  snakes = den.parse(scribbles.typed(lines))
+  var close = 0
+  while (160 * (close + 16) - 1000 * sun).abs() <= (160 * close - 1000 * sun).abs() { close += 16 }
+
+  for i, actor in act_out(lines, close) {
+    // Its last gliding beat hasn't begun, or isn't over.
+    if (actor.beats_sung, close) < (8 * lines[i].beats(), actor.next_beat) {
+      expect compose(snakes, sun) fails TooEarly { .. }
+      return
+    }
+  }
+
+  (timed, usual) = (compose(snakes, sun), compose(snakes))
+  expect timed.close == close
+  check_against_model(lines, sun)
+
+  earlier = min(close, usual.close)
+  for i, voice in timed.voices {
+    expect voice.waking == usual.voices[i].waking
+    expect sung_by(voice, earlier) == sung_by(usual.voices[i], earlier)
+    usual_chord = usual.voices[i].notes.last() else panic("no chord")
+    expect voice.notes.last() == Note { ..usual_chord, start: close, end: close + 32 }
+  }
+}
+
+test "a sun's time is refused or played as the model says, and changes nothing but the basking" (
+  lines: Scribbles,
+  later: u8,
+) {
+  earliest = scribbles.earliest_sun(scribbles.typed(lines))
+  for sun in [earliest / 2, earliest - 1, earliest, earliest + later] {
+    check_sun_against_model(lines, sun)
+  }
+}
+
+test "a refusal tells the very first time that's late enough" (lines: Scribbles) {
+  text = scribbles.typed(lines)
+  earliest = scribbles.earliest_sun(text)
+  expect compose(den.parse(text), earliest).voices.size == lines.size
+  expect compose(den.parse(text), earliest - 1) fails TooEarly { .. }
 }

@@ -1,5 +1,8 @@
 // Dens for generated tests.
 import random { Rng }
+import ./clock { Seconds }
+import ./den
+import ./score
 
 type Depth = Int where 0 <= it <= 60
 pub type Pitch = Int where 0 <= it <= 25  // Steps above the lowest note that can be written.
@@ -85,4 +88,10 @@ pub fn Scribble.beats(self) -> Int { 1 + @marks.count(mark => mark.takes_time())
 
 pub fn typed(scribbles: [Scribble]) -> Text {
   scribbles.map(line => "{" ".repeat(line.depth)}{line.spelling()}\n").join("")
+}
+
+// The time that's told when a sun is refused as too early for this den.
+pub fn earliest_sun(text: Str) -> Seconds {
+  _ = score.compose(den.parse(text), sun: 0) catch score.TooEarly(e) { return e.earliest }
+  panic("no snake is warm as the music begins")
 }

@@ -1,11 +1,9 @@
 // Tells who woke when and why, so that a composer can see what to change.
+import ./clock
 import ./score { Score }
 import ./warming { tick_ms }
 
-fn clock(tick: Int) -> Text {
-  seconds = tick * tick_ms / 1000
-  "{seconds / 60}:{(seconds % 60).zero_pad(2)}"
-}
+fn time_of(tick: Int) -> Text { clock.show(tick * tick_ms / 1000) }
 
 pub fn tell(score: Score) -> Text {
   var story = ""
@@ -15,10 +13,10 @@ pub fn tell(score: Score) -> Text {
       :neighbour(i) => "is woken early by line {score.voices[i].snake.line}"
     }
 
-    story += "{clock(voice.waking.tick)}  line {voice.snake.line}  {voice.snake.spelling}  {why}\n"
+    story += "{time_of(voice.waking.tick)}  line {voice.snake.line}  {voice.snake.spelling}  {why}\n"
   }
 
-  story + "{clock(score.close)}  all reach the sun"
+  story + "{time_of(score.close)}  all reach the sun"
 }
 
-expect clock(400) == "1:04"
+expect time_of(400) == "1:04"

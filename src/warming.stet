@@ -42,20 +42,21 @@ claim every round: Size {
   if round > 0 { 0 <= Int(stage_in(round)) - Int(stage_in(round - 1)) <= 1 }
 }
 
-// Even the last snake to warm has four rounds of basking.
-const rounds_to_sun = 12
+// A snake is fully warm once it has sung this many rounds.
+const rounds_to_warm = 8
 
 pub spec fn beats_in(tones: [Tone]) -> Int { tones.sum(tone => tone.beats + tone.rest) }
 
-// For each beat of its tune, a snake spends 16 ticks frozen, 8 in each middle stage and 4 basking.
-pub spec fn way_to_sun(tune: Tune) -> Int { 44 * beats_in(tune) }
+// For each beat of its tune, a snake spends 16 ticks frozen, 8 in each middle stage, and one in
+// each round that it `basks` for.
+pub spec fn way_to_sun(tune: Tune, basks: Int) -> Int { (40 + basks) * beats_in(tune) }
 
-pub fn ticks_to_sun(snake: Snake) -> Int {
-  claim result == way_to_sun(snake.tune)
+pub fn ticks_to_sun(snake: Snake, basks: Size) -> Int {
+  claim result == way_to_sun(snake.tune, basks)
 
   var ticks = 0
-  for round in 0..rounds_to_sun { ticks += snake.beats() * stage_in(round).beat_ticks }
-  ticks
+  for round in 0..rounds_to_warm { ticks += snake.beats() * stage_in(round).beat_ticks }
+  ticks + basks * snake.beats() * Stage.basking.beat_ticks
 }
 
 // Whether `note` is `tone` at the note's own stage, and whole unless `close` cuts it short.
@@ -84,6 +85,14 @@ pub spec fn is_song(notes: [Note], tune: Tune, wakes: Int, close: Int) -> Bool {
         and is_sung_from(notes[i], tune[i % tune.size], close)
         and notes[i + 1].start == rest_end(notes[i], tune[i % tune.size], close)
     }
+}
+
+// Whether a song has all of its eight colder rounds, uncut, and is fully warm from then through its
+// last note.
+pub spec fn has_warmed(notes: [Note], tune: Tune) -> Bool {
+  notes.size > 8 * tune.size
+    and every i in 8 * tune.size..notes.size { notes[i].stage == :basking }
+    and notes[8 * tune.size].start == notes[0].start + 40 * beats_in(tune)
 }
 
 // Whether a song is fully warm from its ninth round through its last note, and has four whole

@@ -31,7 +31,7 @@ test "rests shorten with each stage, and count at the end of a repeat" {
 
 test "the way to the sun passes through every stage" {
   snake = den.parse("@--")[0]
-  notes = sing(snake.tune, 0, ticks_to_sun(snake), chord_pitch: 30)
+  notes = sing(snake.tune, 0, ticks_to_sun(snake, basks: 4), chord_pitch: 30)
   before_chord = notes[..notes.size - 1]
   expect Stage.all.map(stage => Int(before_chord.count(note => note.stage == stage)))
     == [1, 1, 2, 4, 4]

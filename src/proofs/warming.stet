@@ -14,7 +14,8 @@ spec fn ticks_before(round: Int) -> Int {
 
 // Until the sun nothing is cut short, so a round's tones begin just where its beats add up to.
 proof fn tone_begins(notes: [Note], tune: Tune, wakes: Int, close: Int, round: Int, tone: Int) {
-  require is_song(notes, tune, wakes, close), wakes + way_to_sun(tune) <= close
+  require is_song(notes, tune, wakes, close),
+    wakes + ticks_before(round + 1) * beats_in(tune) <= close
   require 0 <= round < 12, 0 <= tone <= tune.size
   decreases (round, tone)
   claim round * tune.size + tone < notes.size
@@ -30,22 +31,23 @@ proof fn tone_begins(notes: [Note], tune: Tune, wakes: Int, close: Int, round: I
     at = round * tune.size + tone - 1
     prove at / tune.size == round and at % tune.size == tone - 1  // So `is_song` gives its length.
     prove ticks_before(round) * beats_in(tune) + stage_in(round).beat_ticks * beats_in(tune[..tone])
-      <= way_to_sun(tune)
+      <= ticks_before(round + 1) * beats_in(tune)
   } else if round > 0 {
     tone_begins(notes, tune, wakes, close, round - 1, tune.size)
   }
 }
 
 pub proof fn basks_in_time(notes: [Note], tune: Tune, wakes: Int, close: Int) {
-  require is_song(notes, tune, wakes, close), wakes + way_to_sun(tune) <= close
-  claim has_basked(notes, tune)
+  require is_song(notes, tune, wakes, close), wakes + way_to_sun(tune, 0) <= close
+  claim has_warmed(notes, tune)
+  claim if wakes + way_to_sun(tune, 4) <= close { has_basked(notes, tune) }
 
-  tone_begins(notes, tune, wakes, close, 8, 0)
-  tone_begins(notes, tune, wakes, close, 11, tune.size)
+  tone_begins(notes, tune, wakes, close, 7, tune.size)
+  if wakes + way_to_sun(tune, 4) <= close { tone_begins(notes, tune, wakes, close, 11, tune.size) }
 }
 
 pub proof fn first_round_is_slow(notes: [Note], tune: Tune, wakes: Int, close: Int, tone: Int) {
-  require is_song(notes, tune, wakes, close), wakes + way_to_sun(tune) <= close
+  require is_song(notes, tune, wakes, close), wakes + way_to_sun(tune, 0) <= close
   require 0 <= tone < tune.size
   claim tone < notes.size - 1 and notes[tone].start == wakes + slow_beat * beats_in(tune[..tone])
 
