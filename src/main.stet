@@ -17,13 +17,18 @@ const example: Str = embed "../examples/narcisse.den"
 // or a rest. Right after a letter or @, each ' raises it an octave and each , lowers it, from C,
 // up to c'''. Bars (|), spaces and tabs take no time, as in E\\/ | E==- | D==- | EG=-
 // Indent a line to bury it deeper.
+//
+// The closing chord falls once every snake has basked for four repeats. With --sun 3:30, it falls
+// instead on the slow beat (2.56 s) nearest to 3:30, and the snakes bask for longer or for less.
+// A time before they're all fully warm is refused, and you're told the earliest.
 data Options {
   den: cli.FileOrDash?,  // a file, or - for standard input; leave it out to hear an example
   wav: cli.File?,        // where to write the sound, in place of snakes.wav
   svg: cli.File?,        // where to write the sampler, in place of snakes.svg
+  sun: clock.Reading?,   // when to strike the closing chord, counted from the start of the music
 }
 
-Options is cli.Cli { den as "DEN" }
+Options is cli.Cli { den as "DEN", sun as "--sun M:SS" }
 
 // `file` is the file that the den is kept in, if that's known.
 data Source { bytes: List<u8>, file: io.Stat? = none }
@@ -132,7 +137,8 @@ fn run() {
 
   // Bytes that aren't UTF-8 do no harm in a comment, and are pointed out anywhere else.
   snakes = den.parse(source.bytes.utf8_lossy())
-  canon = score.compose(snakes, max_ticks: wav.longest_score_ticks)
+  sun = if options.sun is some(reading) { clock.seconds_in(reading) } else { none }
+  canon = score.compose(snakes, sun, max_ticks: wav.longest_score_ticks)
   wav_path: Path = options.wav?.path() else "snakes.wav"
   svg_path: Path = options.svg?.path() else "snakes.svg"
   refuse_overwriting(source, wav_path)
@@ -152,6 +158,13 @@ fn run() {
   if is_printed { io.print_error(story.tell(canon)) } else { Console.print(story.tell(canon)) }
 }
 
+fn report_too_long(minutes: Str) -> u8 {
+  io.report(
+    1,
+    "snakes: this spring would last {minutes} minutes, which is more than a WAV can hold",
+  )
+}
+
 fn main() -> u8 {
   run() catch failure {
     return match failure {
@@ -162,10 +175,8 @@ fn main() -> u8 {
         1,
         "snakes: --sun has to be {clock.show(e.earliest)} or later, for every snake to be fully warm",
       )
-      score.TooLong(e) => io.report(
-        1,
-        "snakes: this spring would last {e.minutes()} minutes, which is more than a WAV can hold",
-      )
+      score.TooLong(e) => report_too_long("{e.minutes()}")
+      clock.Uncountable(e) => report_too_long(e.minutes)
     }
   }
 

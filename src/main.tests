@@ -329,3 +329,64 @@ test "a den with leaps and rests is kept" with scenarios {
     expect read_file("old.den") == "G | c-e | e=. c'\n"
   })
 }
+
+test "--sun moves the chord, and the story tells when it really falls" with scenarios {
+  set_time_limit(120s)
+  with_tool(() => {
+    expect run_command("- --sun 0:32", input: "c/.\n") == CommandResult {
+      stdout: "0:00  line 1  c/.  wakes with the thaw\n0:33  all reach the sun\n",
+    }
+
+    expect run_command("--sun 01:04 -", input: "C..-/G\n         d\n                g,.\n")
+      == CommandResult {
+        stdout: """
+          0:00  line 1  C..-/G  wakes with the thaw
+          0:12  line 2  d  is woken early by line 1
+          0:40  line 3  g,.  wakes with the thaw
+          1:04  all reach the sun
+
+          """,
+      }
+  })
+}
+
+test "the sound and the sampler both follow --sun" with scenarios {
+  canon = score.compose(den.parse("    c\nC\n"), sun: 15)
+  var sound = List<u8>()
+  wav.record(canon, piece => sound.extend(piece))
+  with_tool(() => {
+    expect run_command("--sun 0:15 pair.den").exit_code == 0
+    expect read_file_bytes("snakes.wav") == sound
+    expect read_file("snakes.svg") == sampler.embroider(canon)
+  })
+}
+
+fn check_sun_is_refused(time: Str, exit_code: u8, told: Str) {
+  with_tool(() => {
+    before = every_file()
+    result = run_command("- --sun {time}", input: "c/\n")
+    expect result.exit_code == exit_code and result.stdout == "" and result.stderr.contains(told)
+    expect every_file() == before
+  })
+}
+
+test "a --sun that isn't M:SS is a wrong option, and nothing is written" with scenarios {
+  check_sun_is_refused(each("90", "1:60", "1:5", ":30", "-1:30", "1:00:00", ""), 2, "--sun")
+}
+
+test "a --sun before every snake is warm is refused, with the earliest time" with scenarios {
+  check_sun_is_refused(
+    each("0:00", "0:11"),
+    1,
+    "snakes: --sun has to be 0:12 or later, for every snake to be fully warm\n",
+  )
+}
+
+test "a --sun that no WAV could reach is refused, however many digits it has" with scenarios {
+  minutes = each("406", "500", "4294967295", "4294967296", "99999999999999999999999")
+  check_sun_is_refused(
+    "{minutes}:00",
+    1,
+    "snakes: this spring would last {minutes} minutes, which is more than a WAV can hold\n",
+  )
+}

@@ -16,3 +16,33 @@ sha256sum --check --quiet <<'SUMS'
 edbc52d5d8b47289be42681104f8cf0753258c157f276406aab8f82094857eca  mary.wav
 6e761080893560ea322b91e60bad0c89d9e7762c67047aa98d389ae95826d4cd  mary.svg
 SUMS
+
+# Takes a time for --sun, the time that the story should end with, and the chord's tick. The chord
+# and its echo last 56 ticks more.
+check_mary() {
+  "$PROGRAM" --sun "$1" mary.den > story
+  { head -n 3 mary.story; echo "$2  all reach the sun"; } | cmp - story
+  test "$(wc -c < snakes.wav)" -eq $((44 + ($3 + 56) * 7056 * 4))
+}
+check_mary 3:30 3:29 1312
+check_mary 4:00 4:00 1504
+
+# The time at which the chord falls anyway changes nothing.
+check_mary 3:45 3:45 1408
+cmp snakes.wav mary.wav
+cmp snakes.svg mary.svg
+
+"$PROGRAM" --sun 1:30 > story
+cmp - story <<'STORY'
+0:00  line 3  G//-\\\  wakes with the thaw
+0:05  line 4  e\\\//  wakes with the thaw
+0:10  line 5  d-///\\  is woken early by line 4
+0:15  line 6  g\\-\//  wakes with the thaw
+0:20  line 7  E///-\\  is woken early by line 6
+0:25  line 8  g/\\\/  is woken early by line 7
+1:29  all reach the sun
+STORY
+
+"$PROGRAM" --help > help
+grep -qF -e '--sun M:SS' help
+grep -qF 'With --sun 3:30' help
