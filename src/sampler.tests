@@ -1,4 +1,5 @@
 // These tests read the stitches back out of the finished SVG.
+import ./clock { Seconds }
 import ./den
 import ./scribbles { Scribbles }
 import ./viewing { Picture }
@@ -14,8 +15,8 @@ fn read_paths(svg: Str, part: Str) -> List<List<Stitch>> {
   })
 }
 
-fn check_backs(text: Str) {
-  canon = score.compose(den.parse(text))
+fn check_backs(text: Str, sunrise: Seconds? = none) {
+  canon = score.compose(den.parse(text), sunrise)
   Layout { tick_width, step, .. } = Layout.new(canon)
   paths = read_paths(embroider(canon), "notes")
   expect paths.size == 2 * canon.voices.size
@@ -53,8 +54,8 @@ test "so it is for a lone head, a crowd, and tunes that reach the ends of the or
 }
 
 // Looks at the place of each note, and expects to see a stitch of its own there, on its own snake.
-fn check_backs_are_seen(text: Str) {
-  canon = score.compose(den.parse(text))
+fn check_backs_are_seen(text: Str, sunrise: Seconds? = none) {
+  canon = score.compose(den.parse(text), sunrise)
   plan = Layout.new(canon)
   picture = viewing.view(embroider(canon))
   var seen = Set<Int>()
@@ -118,8 +119,8 @@ test "each repeated note's stitch is seen, even when basking, and next to the wi
 
 // No thread reaches into a rest, even with its round end. So a rest leaves at least a tick of bare
 // back, and no needle hole on any snake is half as long.
-fn check_rests_are_bare(text: Str) {
-  canon = score.compose(den.parse(text))
+fn check_rests_are_bare(text: Str, sunrise: Seconds? = none) {
+  canon = score.compose(den.parse(text), sunrise)
   if canon.voices.all(voice => not voice.snake.spelling.has('.')) { return }
 
   plan = Layout.new(canon)
@@ -184,8 +185,8 @@ test "snakes that are slimmed on the tallest cloth keep their stitches, rests an
   check_faces_are_seen(text)
 }
 
-fn check_backs_stay_apart(text: Str) {
-  canon = score.compose(den.parse(text))
+fn check_backs_stay_apart(text: Str, sunrise: Seconds? = none) {
+  canon = score.compose(den.parse(text), sunrise)
   plan = Layout.new(canon)
   lanes = List.filled_by(canon.voices.size, i => i).sorted_by(i => canon.voices[i].snake.depth)
   bodies = lanes.map(i => Body.new(plan, i, canon.voices[i].notes))
@@ -211,8 +212,8 @@ fn parts_at(picture: Picture, at: Point) -> List<Text> {
   picture.stack_at(at).map(i => picture.shapes[i].part)
 }
 
-fn check_sun(text: Str) {
-  canon = score.compose(den.parse(text))
+fn check_sun(text: Str, sunrise: Seconds? = none) {
+  canon = score.compose(den.parse(text), sunrise)
   picture = viewing.view(embroider(canon))
   first_gold = picture.shapes.find_where(shape => shape.part == "sun") else panic("no sun")
   last_gold = picture.shapes.find_last_where(shape => shape.part == "sun") else panic("no sun")
@@ -310,8 +311,8 @@ test "so it does with heads at the ends of the organ, and on the tallest cloth" 
   check_scenery(each("g''C,", "C,c'''", "g''\n c'''C,", "C,c'''\n".repeat(5), "c\n".repeat(120)))
 }
 
-fn check_faces_are_seen(text: Str) {
-  picture = viewing.view(embroider(score.compose(den.parse(text))))
+fn check_faces_are_seen(text: Str, sunrise: Seconds? = none) {
+  picture = viewing.view(embroider(score.compose(den.parse(text), sunrise)))
   for i, shape in picture.shapes {
     if shape.part == "eye" and shape.colour == "#14100c" {
       expect picture.seen_at(shape.points[0]) == i
@@ -329,4 +330,21 @@ test "both eyes of every snake are seen" (lines: Scribbles) {
 test "so they are in a crowd" {
   set_time_limit(120s)
   check_faces_are_seen(scribbles.typed(scribbles.draw(3, snakes: 40, most_marks: 1, deepest: 8)))
+}
+
+test "the stitches, the faces and the sun follow a chord that's as early as can be, or late" {
+  set_time_limit(120s)
+  text = each(
+    "c",
+    "c.......",
+    "c-------\n d/.",
+    scribbles.typed(scribbles.draw(6, snakes: 6, most_marks: 12, deepest: 8, style: :free)),
+  )
+  sunrise = scribbles.earliest_sun(text) + each(0, 60)
+  check_backs(text, sunrise)
+  check_backs_are_seen(text, sunrise)
+  check_rests_are_bare(text, sunrise)
+  check_backs_stay_apart(text, sunrise)
+  check_sun(text, sunrise)
+  check_faces_are_seen(text, sunrise)
 }

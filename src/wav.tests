@@ -1,13 +1,14 @@
 import math { tau }
+import ./clock { Seconds }
 import ./den
 import ./scale
 import ./scribbles
 
 const example: Str = embed "../examples/narcisse.den"
 
-fn recorded(text: Str) -> List<u8> {
+fn recorded(text: Str, sun: Seconds? = none) -> List<u8> {
   var bytes = List<u8>()
-  record(score.compose(den.parse(text)), piece => bytes.extend(piece))
+  record(score.compose(den.parse(text), sun), piece => bytes.extend(piece))
   bytes
 }
 
@@ -66,9 +67,9 @@ fn level_at(ears: [List<F64>], hertz: F64) -> F64 {
 
 // A share of 1 is the whole level, divided among the snakes that are awake. An echo or another
 // snake's overtone can thin a note for a moment, so one beat is asked for less than a whole song.
-fn check_notes_are_heard(text: Str) {
-  canon = score.compose(den.parse(text))
-  file = recorded(text)
+fn check_notes_are_heard(text: Str, sun: Seconds? = none) {
+  canon = score.compose(den.parse(text), sun)
+  file = recorded(text, sun)
   for voice in canon.voices {
     var shares = List<F64>()
     for note in voice.notes {
@@ -129,9 +130,9 @@ fn level_before_chord(canon: Score, file: [u8]) -> F64 {
 }
 
 // Returns the opening's level.
-fn check_swells(text: Str) -> F64 {
-  canon = score.compose(den.parse(text))
-  file = recorded(text)
+fn check_swells(text: Str, sun: Seconds? = none) -> F64 {
+  canon = score.compose(den.parse(text), sun)
+  file = recorded(text, sun)
   opening = level(channels(file, 0, slow_beat))
   expect level_before_chord(canon, file) > 1.2 * opening
   expect level(channels(file, canon.close, canon.end())) > 1.2 * opening
@@ -195,4 +196,21 @@ test "a drawn den with leaps and rests swells, and all its notes are heard" {
     scribbles.typed(scribbles.draw(u64(snakes), snakes, most_marks: 6, deepest: 3, style: :free))
   _ = check_swells(text)
   check_notes_are_heard(text)
+}
+
+test "a drawn den swells and is heard, with the earliest sun or a later one" {
+  set_time_limit(120s)
+  snakes = each(1, 3, 5)
+  text =
+    scribbles.typed(scribbles.draw(u64(snakes), snakes, most_marks: 4, deepest: 3, style: :free))
+  sun = scribbles.earliest_sun(text) + each(0, 20)
+  _ = check_swells(text, sun)
+  check_notes_are_heard(text, sun)
+}
+
+// In each of these the chord falls just as the gliding ends.
+test "a piece with no basking before its chord opens audibly, and swells" {
+  set_time_limit(120s)
+  text = each("G/\nG-", "c.......")
+  expect check_swells(text, scribbles.earliest_sun(text)) > 2000.0
 }
