@@ -71,6 +71,8 @@ const slow_beat_ms = slow_beat * warming.tick_ms
 
 // Returns its tick. A time just halfway between two slow beats takes the later.
 fn nearest_slow_beat(time: Seconds) -> Int {
+  claim result % 16 == 0 and -1280 < 160 * result - 1000 * time <= 1280
+
   (1000 * time + slow_beat_ms / 2) / slow_beat_ms * slow_beat
 }
 
@@ -117,10 +119,11 @@ fn closing_tick(snakes: Den, wakings: [Waking], sun: Seconds?) -> Int {
 
 // `sun` is when the closing chord should fall, if the composer has said.
 pub fn compose(snakes: Den, sun: Seconds? = none, max_ticks: Int = Int.max_value()) -> Score {
-  // No snake is left out.
+  // No snake is left out, and the sun's time has no say in the wakings.
   claim if succeeds {
-    result.voices.size == snakes.size
-      and every i in 0..snakes.size { result.voices[i].snake == snakes[i] }
+    result.voices.size == snakes.size and every i in 0..snakes.size {
+      result.voices[i].snake == snakes[i] and result.voices[i].waking == waking.wake(snakes)[i]
+    }
   }
 
   // With no time given, the chord falls on the first slow beat by which every snake has basked for
@@ -131,11 +134,24 @@ pub fn compose(snakes: Den, sun: Seconds? = none, max_ticks: Int = Int.max_value
       and any voice in result.voices { ready_at(voice.snake, voice.waking, 4) == result.close }
   }
 
-  // With no time given, a den is refused only if one of its snakes couldn't finish in time.
+  // With one, it falls on a slow beat within 1.28 seconds of that time, and the later of two.
+  claim if succeeds and sun is some(time) {
+    result.close % 16 == 0 and -1280 < 160 * result.close - 1000 * time <= 1280
+  }
+
   claim if succeeds { result.end() <= max_ticks }
+
+  // With no time given, a den is refused only if one of its snakes couldn't finish in time.
   claim if fails and sun is none {
-    any i in 0..snakes.size {
+    fails TooLong and any i in 0..snakes.size {
       ready_at(snakes[i], waking.wake(snakes)[i], 4) + chord_ticks > max_ticks
+    }
+  }
+
+  // A time is refused only if its chord would end too late, or find a snake that isn't yet warm.
+  claim if fails and sun is some(time) {
+    nearest_slow_beat(time) + chord_ticks > max_ticks or any i in 0..snakes.size {
+      nearest_slow_beat(time) < waking.wake(snakes)[i].tick + warming.way_to_sun(snakes[i].tune, 0)
     }
   }
 
@@ -153,6 +169,33 @@ pub fn compose(snakes: Den, sun: Seconds? = none, max_ticks: Int = Int.max_value
 
   proof wakings_are_heard(voices, snakes, wakings, close)
   Score { voices, close }
+}
+
+// `compose` gives a den the same snakes and wakings whatever the sun's time. So a note that one of
+// its scores begins before both chords is in the other too, and only a chord can cut either short.
+pub proof fn notes_agree_until_a_chord(one: Score, other: Score, voice: Int, note: Int) {
+  require 0 <= voice < one.voices.size, voice < other.voices.size
+  require one.voices[voice].snake == other.voices[voice].snake
+  require one.voices[voice].waking == other.voices[voice].waking
+  require 0 <= note < one.voices[voice].notes.size
+  require one.voices[voice].notes[note].start < min(one.close, other.close)
+  claim note < other.voices[voice].notes.size
+    and warming.is_same_until(
+      one.voices[voice].notes[note],
+      other.voices[voice].notes[note],
+      min(one.close, other.close),
+    )
+
+  Voice { snake, waking: woken, notes } = one.voices[voice]
+  warming.songs_agree(
+    notes,
+    other.voices[voice].notes,
+    snake.tune,
+    woken.tick,
+    one.close,
+    other.close,
+    note,
+  )
 }
 
 pub fn Score.end(self) -> Int { @close + chord_ticks }

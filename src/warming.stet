@@ -103,6 +103,13 @@ pub spec fn has_basked(notes: [Note], tune: Tune) -> Bool {
     and notes[12 * tune.size].start == notes[8 * tune.size].start + 4 * beats_in(tune)
 }
 
+pub spec fn is_same_until(one: Note, other: Note, tick: Int) -> Bool {
+  one.start == other.start
+    and min(one.end, tick) == min(other.end, tick)
+    and one.pitch == other.pitch
+    and one.stage == other.stage
+}
+
 pub fn sing(tune: Tune, wakes: Int, close: Int, chord_pitch: Pitch) -> List<Note> {
   require wakes <= close
   claim is_song(result, tune, wakes, close) and result[result.size - 1].pitch == chord_pitch

@@ -60,3 +60,22 @@ pub proof fn notes_are_in_order(notes: [Note], tune: Tune, wakes: Int, close: In
     every i in 0..j { notes[i].start < notes[i].end <= notes[j].start }
   }
 }
+
+pub proof fn songs_agree(
+  one: [Note],
+  other: [Note],
+  tune: Tune,
+  wakes: Int,
+  close: Int,
+  other_close: Int,
+  at: Int,
+) {
+  require is_song(one, tune, wakes, close), is_song(other, tune, wakes, other_close)
+  require 0 <= at < one.size, one[at].start < min(close, other_close)
+  decreases at
+  claim at < other.size - 1 and is_same_until(one[at], other[at], min(close, other_close))
+
+  if at > 0 {
+    songs_agree(one, other, tune, wakes, close, other_close, at - 1)
+  }
+}
