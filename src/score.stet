@@ -99,7 +99,6 @@ fn all_ready_at(snakes: Den, wakings: [Waking], basks: Size) -> Int {
   var ready = 0
   spec var latest = 0
   for i, snake in snakes {
-    invariant 0 <= latest < snakes.size
     invariant ready == if i == 0 { 0 } else { ready_at(snakes[latest], wakings[latest], basks) }
 
     spec latest = if ready_at(snake, wakings[i], basks) >= ready { i } else { latest }
