@@ -7,6 +7,7 @@ Build it with `stet build`, and then:
 
     tmp/main                 # the bundled example, as snakes.wav and snakes.svg
     tmp/main examples/narcisse.den --wav spring.wav --svg spring.svg
+    tmp/main examples/mary.den --sun 3:30
     printf '%s\n' '@//-\' '    e\\/' | tmp/main -
 
 It prints who woke when, and why. It exits with 1 for a den that can't be played, and with 2 for a
@@ -52,6 +53,20 @@ basks until the closing chord of C major. Each stage is twice as fast as the las
 higher. If it strikes the head note of a sleeper on the line above or below, in any octave, that
 neighbour wakes on the next slow beat.
 
+## Choosing when they reach the sun
+The closing chord usually waits until every snake has basked for four repeats, which is 3:45 in
+examples/mary.den. With `--sun M:SS`, it's struck on the slow beat nearest to your time instead,
+counted from the start of the music. A time just halfway between two takes the later. The pace and
+the wakings stay as they were, and the snakes bask for longer or for less.
+
+A slow beat is 2.56 seconds, so the chord is within 1.28 seconds of your time. The story's last line
+tells when it really falls, rounded down: `--sun 3:30` strikes it at 3:29.92, and prints `3:29`.
+
+Write one or more digits of minutes, a colon, and two digits of seconds from 00 to 59. Anything else
+is a wrong option. Every snake has to finish gliding before the chord, so a time that's too early
+exits with 1 and tells you the earliest, which is 3:24 for Mary. To end sooner, shorten your tunes
+or indent them less. A time after 405:39 exits with 1 too, since no WAV could hold the piece.
+
 ## Reading the sampler
 Each snake pours from an icy hollow in the cliff to the sun, and deeper snakes begin lower. Each
 yellow or cream stitch on its back is one note. The stitch spans the note's time, from left to
@@ -61,7 +76,8 @@ the neighbour that it woke. Wide leaps or a crowd make the cloth taller, up to f
 
 Beware that a huge piece gets a huge sampler. A thousand snakes make an SVG of about 330 MB, and the
 longest wait makes one of about 600 MB, which takes 2 GB of memory. If a crowd waits that long, its
-taller cliff takes about four times as much of both.
+taller cliff takes about four times as much of both. The latest `--sun` gives Mary's three
+snakes an SVG of 200 MB and a WAV of 4.3 GB, and more snakes make that SVG larger.
 
 ## What's proved, and what's tested
 These are proved of the score, from which both files are made:
@@ -77,9 +93,14 @@ These are proved of the score, from which both files are made:
 - All the snakes begin and end their last note together, resting or not, and it's a C, an E or a G.
   Given a head and a letter, the pitch that's chosen is the nearest that the organ has. That each
   snake goes by its own head, and that three make the whole chord, is only tested.
-- By then every snake is fully warm, and has basked for four whole repeats. The chord falls on the
-  first slow beat that allows this.
-- A den is refused as too long just when its chord would end after the limit.
+- By then every snake is fully warm, and has sung all of its colder repeats whole.
+- Without `--sun`, every snake has also basked for four whole repeats, and the chord falls on the
+  first slow beat that allows this. A den is refused as too long just when that chord would end
+  after the limit.
+- With `--sun`, the chord falls on the slow beat nearest to your time, or the later of two as near.
+  A time is refused just when that chord would end after the limit, or find a snake not yet warm.
+- Up to the earlier of the two chords, each snake has the same notes at the same times with `--sun`
+  as without it. That its note in the chord is the same too is only tested.
 - Looking up what a snake sings at some moment finds each note for all of its time, and no other.
 
 It's also proved that the command writes nothing until it has read a den without a mistake and made
@@ -92,6 +113,9 @@ panic. All that comes before and after is only tested:
   pointed out. Two spellings of a tune are read alike. An output with a snake in it is refused,
   whichever den is played. Drawn dens, of up to twelve snakes and sixty marks in a tune, give the
   same score as a tick-by-tick model.
+- **The sun's time.** Reading `M:SS`, which of the two refusals is given, the earliest time that's
+  told, and the story's last line. Chosen dens are checked for their swell, their notes and their
+  stitches, with the earliest sun and with a later one.
 - **The organ.** It plays each snake of twelve, and the first and last of 130. A held note is
   unbroken, a repeated note is a new sound, and a rest is silent.
 - **The finished WAV.** In eighteen dens, which between them use every pipe, each beat of each note
@@ -107,6 +131,7 @@ panic. All that comes before and after is only tested:
 - **The files.** They hold that sound and that sampler, and other readers open both. Two names for
   one file are refused, and a sampler on standard output has nothing after it. An output that can't
   be saved, in any of sixteen ways, changes no file. Permissions are tried on a simulated disk.
-  Three dens from before there were leaps and rests still make the same bytes.
+  Three dens from before there were leaps and rests still make the same bytes, and so does Mary
+  from before there was `--sun`.
 
 Every sample is checked for clipping as it's written.
