@@ -11,7 +11,8 @@ Build it with `stet build`, and then:
     printf '%s\n' '@//-\' '    e\\/' | tmp/main -
 
 It prints who woke when, and why. It exits with 1 for a den that can't be played, and with 2 for a
-wrong option or a file that can't be read or written. It won't write over a file that holds a den.
+wrong option or a file that can't be read or written. It won't write over the den that it's playing,
+or a text file with a snake on any line. A draft with a mistake on every line isn't protected.
 
 If either output's folder is missing, or it's a folder itself, or you may not write there, both
 outputs stay as they were. A failure that only shows at the last moment may still leave a new WAV
@@ -80,7 +81,7 @@ taller cliff takes about four times as much of both. The latest `--sun` gives Ma
 snakes an SVG of 200 MB and a WAV of 4.3 GB, and more snakes make that SVG larger.
 
 ## What's proved, and what's tested
-These are proved of the score, from which both files are made:
+These are proved of the score, which is the list of notes that both files are made from:
 - Every snake that was read repeats its tune, with no gap but its rests, from its waking to the
   closing chord. The steps, the leaps, the rests and the rhythm are the same at every stage, except
   that the chord may cut the last repeat short.
@@ -91,39 +92,41 @@ These are proved of the score, from which both files are made:
 - A snake wakes when the thaw reaches its depth, or earlier, one slow beat after a neighbour sings
   its head's note in any octave. It wakes for no other reason, and sleeps through neither.
 - All the snakes begin and end their last note together, resting or not, and it's a C, an E or a G.
-  Given a head and a letter, the pitch that's chosen is the nearest that the organ has. That each
-  snake goes by its own head, and that three make the whole chord, is only tested.
+  That each takes the octave nearest to its own basking head, and that three snakes make the whole
+  chord, is only tested.
 - By then every snake is fully warm, and has sung all of its colder repeats whole.
 - Without `--sun`, every snake has also basked for four whole repeats, and the chord falls on the
-  first slow beat that allows this. A den is refused as too long just when that chord would end
-  after the limit.
+  first slow beat that allows this.
 - With `--sun`, the chord falls on the slow beat nearest to your time, or the later of two as near.
-  A time is refused just when that chord would end after the limit, or find a snake not yet warm.
 - Up to the earlier of the two chords, each snake has the same notes at the same times with `--sun`
   as without it. That its note in the chord is the same too is only tested.
-- Looking up what a snake sings at some moment finds each note for all of its time, and no other.
+- A score is refused if its chord would end after the limit on length, or if `--sun` would strike it
+  before every snake is warm, and for no other reason. That the limit is what a WAV can hold is only
+  tested.
+- When the organ asks what a snake is singing, it's given each note for all of that note's time, and
+  no other.
 
-It's also proved that the command writes nothing until it has read a den without a mistake and made
-a score. If it knows which file the den is in, it checks each output against that before it writes.
+It's also proved that the command writes no file until it has read a den, found no mistake in it and
+made a score. If it knows which file the den is in, it first checks that the output isn't that file.
 
-The proofs begin with the snakes as they were read, and stop at the score. They don't rule out a
-panic. All that comes before and after is only tested:
+No proof says that the den was read rightly, or that the sound, the sampler and the story are true
+to the score. Nor do the proofs rule out a crash. These are only tested:
 - **The den.** Reading it, pointing out a mistake's line and column, and knowing which file it came
   from, through links and `- < my.den` too. Each ASCII key that's typed into a snake is played or
-  pointed out. Two spellings of a tune are read alike. An output with a snake in it is refused,
-  whichever den is played. Drawn dens, of up to twelve snakes and sixty marks in a tune, give the
-  same score as a tick-by-tick model.
-- **The sun's time.** Reading `M:SS`, which of the two refusals is given, the earliest time that's
-  told, and the story's last line. Chosen dens are checked for their swell, their notes and their
-  stitches, with the earliest sun and with a later one.
+  pointed out. Two spellings of a tune are read alike. An output that's text with a snake in it is
+  refused, whichever den is played. Random dens, of up to twelve snakes and sixty marks in a tune,
+  give the same score as a simple model that acts the spring out.
+- **The story.** That it tells who woke when and why, and when the chord falls.
+- **The sun's time.** Reading `M:SS` and passing it to the score, whether a refusal says too early
+  or too long, and the earliest time that's told. Chosen dens are checked for their swell, their
+  notes and their stitches, with the earliest sun and with a later one.
 - **The organ.** It plays each snake of twelve, and the first and last of 130. A held note is
   unbroken, a repeated note is a new sound, and a rest is silent.
 - **The finished WAV.** In eighteen dens, which between them use every pipe, each beat of each note
   has that note's frequency. The example grows louder in each quarter, and 57 other dens end louder
-  than they began. Two that rest long before the chord still open audibly. The limit on length is
-  what a WAV can hold. These are measurements: in a great crowd, an ear may not pick out a note
-  that's there.
-- **The finished SVG,** read in the order that it's painted, for drawn dens and crowds of forty.
+  than they began. Two that rest long before the chord still open audibly. These are measurements:
+  in a crowd, or over a unison, an ear may not pick out a note that's there.
+- **The finished SVG,** read in the order that it's painted, for random dens and crowds of forty.
   Each note has one back stitch, which spans its time but for the needle holes, has its middle at
   its pitch, and isn't covered there. No thread reaches into a rest, and backs never cross. Every
   snake begins in the cliff and ends in the sun, with both eyes showing. In a few chosen dens,
