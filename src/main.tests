@@ -125,6 +125,30 @@ test "no file with a snake in it is overwritten, whichever den is played" (
   })
 }
 
+test "a draft that can't be played isn't overwritten" with scenarios {
+  option = each("--svg", "--wav")
+  draft = each(
+    copy "E D C D | E E F-\n".bytes,
+    [0xff, 0xfe, 'c', 0, '/', 0, '\n', 0],  // UTF-16.
+    copy "# a\u{0}b\nG//\n".bytes,
+  )
+  with_tool(() => {
+    write_file("draft.den", draft)
+    result = run_command("- {option} draft.den", input: "c/\n")
+    expect result.exit_code == 2 and result.stdout == "" and result.stderr.contains("draft.den")
+    expect read_file_bytes("draft.den") == draft
+  })
+}
+
+test "nor is a note that has a default name" with scenarios {
+  with_tool(() => {
+    write_file("snakes.svg", "Things to try: longer rests.\n")
+    result = run_command("-", input: "c/\n")
+    expect result.exit_code == 2 and result.stdout == "" and result.stderr.contains("snakes.svg")
+    expect read_file("snakes.svg") == "Things to try: longer rests.\n"
+  })
+}
+
 // Samples can spell a snake by chance.
 test "an old output that isn't a den is replaced" with scenarios {
   before = each("", "RIFF\u{0}\u{0}\nc/\n", "<svg>\n</svg>\n", "a note\n# c/\n")
