@@ -125,28 +125,64 @@ test "no file with a snake in it is overwritten, whichever den is played" (
   })
 }
 
-test "a draft that can't be played isn't overwritten" with scenarios {
-  option = each("--svg", "--wav")
-  draft = each(
+// Expects the file to be refused as this output, under its default name and under another.
+fn check_is_kept(contents: [u8], output: Output) {
+  for (option, name) in [("", "snakes.{output.name}"), ("--{output.name} mine", "mine")] {
+    write_file(name, contents)
+    before = every_file()
+    result = run_command("- {option}", input: "c/\n")
+    expect result.exit_code == 2 and result.stdout == "" and result.stderr.contains("\"{name}\"")
+    is_unchanged = every_file() == before
+    expect is_unchanged
+  }
+}
+
+test "a draft that can't be played isn't overwritten, and nor is a note" with scenarios {
+  output = each(Output.all)
+  mine = each(
     copy "E D C D | E E F-\n".bytes,
     [0xff, 0xfe, 'c', 0, '/', 0, '\n', 0],  // UTF-16.
     copy "# a\u{0}b\nG//\n".bytes,
+    copy "Things to try: longer rests.\n".bytes,
   )
+  with_tool(() => check_is_kept(mine, output))
+}
+
+// How a WAV or an SVG may begin. A ? in the WAV's stands for any byte.
+const openings: [Str] = ["RIFF????WAVE", "<svg", "<?xml"]
+
+fn is_free(opening: Str, at: Size) -> Bool { opening.starts_with("RIFF") and opening[at] == '?' }
+
+type Mine = List<u8>
+  where not it.is_empty() and not openings.any(opening => {
+    it.size >= opening.size
+      and List
+        .filled_by(opening.size, at => at)
+        .all(at => is_free(opening, at) or it[at] == opening[at])
+  })
+
+test "no file is replaced unless it's empty, a WAV or an SVG" (mine: Mine, output: Output)
+    with scenarios {
+  with_tool(() => check_is_kept(mine, output))
+}
+
+test "nor is one that only nearly begins as they do" with scenarios {
+  (opening, output) = (openings[each(0..3)], each(Output.all))
   with_tool(() => {
-    write_file("draft.den", draft)
-    result = run_command("- {option} draft.den", input: "c/\n")
-    expect result.exit_code == 2 and result.stdout == "" and result.stderr.contains("draft.den")
-    expect read_file_bytes("draft.den") == draft
+    for lead in [" ", "\n", "\u{0}", "\u{feff}"] { check_is_kept(concat([lead, opening]), output) }
+    for at in 0..opening.size {
+      if at > 0 { check_is_kept(opening[..at], output) }
+      if is_free(opening, at) { continue }
+      var altered = concat([opening, " and more"])
+      altered[at] ^= 0x20
+      check_is_kept(altered, output)
+    }
   })
 }
 
-test "nor is a note that has a default name" with scenarios {
-  with_tool(() => {
-    write_file("snakes.svg", "Things to try: longer rests.\n")
-    result = run_command("-", input: "c/\n")
-    expect result.exit_code == 2 and result.stdout == "" and result.stderr.contains("snakes.svg")
-    expect read_file("snakes.svg") == "Things to try: longer rests.\n"
-  })
+test "nor is one that begins as they do, but has a snake in it" with scenarios {
+  (opening, output) = (openings[each(0..3)], each(Output.all))
+  with_tool(() => check_is_kept("{opening}\nc/\n", output))
 }
 
 // Samples can spell a snake by chance.

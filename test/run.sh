@@ -140,6 +140,30 @@ echo 'A heading' > log
 "$PROGRAM" mine.den --wav /dev/null --svg /dev/stdout >> log 2> story
 { echo 'A heading'; cat snakes.svg; } | cmp - log
 
+# So it is by another name for that stream, and to standard error.
+echo 'A heading' > log
+"$PROGRAM" mine.den --wav /dev/null --svg /dev/fd/3 >> log 3>&1 2> story
+"$PROGRAM" mine.den --wav /dev/null --svg /dev/stderr 2>> log > story
+{ echo 'A heading'; cat snakes.svg snakes.svg; } | cmp - log
+
+# Any other way to such a file would replace it, even if standard output goes there too.
+echo 'A heading' > log
+ln -s log log.link
+check_log_is_kept() {
+  code=0
+  "$PROGRAM" mine.den "$1" "$2" 2> refusal || code=$?
+  test "$code" = 2
+  grep -qF "$2" refusal
+  test "$(cat log)" = 'A heading'
+}
+for option in --wav --svg; do
+  for name in log log.link "/dev/..$PWD/log" /dev/fd/4/log; do
+    check_log_is_kept "$option" "$name" 4< . >> log
+  done
+  check_log_is_kept "$option" /dev/fd/3 3>> log
+  check_log_is_kept "$option" /dev/stdin < log
+done
+
 # If either output can't be saved, nothing is printed, and no file changes or appears.
 mkdir -p pair/folder
 cp snakes.wav snakes.svg pair
