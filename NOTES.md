@@ -16,8 +16,8 @@
 4. Every stitch along a back is one note that I can hear, placed by its time and pitch, and every
    note has its stitch.
 5. The music swells, judged by the times when some snake is sounding, and never clips.
-6. A mistake in my den is pointed out by line and column, and nothing is written. My den is never
-   overwritten.
+6. A mistake in my den is pointed out by line and column, and nothing is written. A file of mine
+   that isn't empty, a WAV or an SVG is never replaced, and nor is my den.
 7. Nothing that I type as part of a snake is silently dropped. It's played, or it's pointed out by
    line and column.
 8. A run that's refused for a missing folder, a folder's name or a lack of permission changes no
@@ -81,8 +81,12 @@
   stitches show.
 - An output that is the den is refused, under any name. So is any other text file that has a snake
   on a line of its first megabyte, even one that a `#` touches, and any file that can't be read to
-  find out. A line such as `a cage.` is a snake.
-- The same den always makes the same files. Each replaces any other old file whole, the WAV first.
+  find out. A line such as `a cage.` is a snake, even in a file that begins as an SVG does.
+- Either output may replace an old WAV or an old SVG. Nothing may come before `<svg` or `<?xml`, not
+  even a blank or a byte-order mark.
+- A sampler is added to the file of standard output or error if it's named as `/dev/stdout`,
+  `/dev/stderr` or `/dev/fd/N`. By any other name, as in `--svg log >> log`, it's an ordinary file.
+- The same den always makes the same files. Each replaces its old file whole, the WAV first.
 - Two outputs that are one file are refused. If that only shows once the WAV exists, as with a link
   that led to nothing, the WAV stays.
 - With `--svg /dev/stdout`, who woke when is told on standard error. The sound can't go to a pipe.

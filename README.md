@@ -11,8 +11,12 @@ Build it with `stet build`, and then:
     printf '%s\n' '@//-\' '    e\\/' | tmp/main -
 
 It prints who woke when, and why. It exits with 1 for a den that can't be played, and with 2 for a
-wrong option or a file that can't be read or written. It won't write over the den that it's playing,
-or a text file with a snake on any line. A draft with a mistake on every line isn't protected.
+wrong option or a file that can't be read or written.
+
+It replaces a file only if that's empty, begins as a WAV does, or begins with `<svg` or `<?xml`, and
+never if it's the den or is text with a snake on any line. Otherwise it names the output, exits with
+2 and changes no file. That goes for snakes.wav and snakes.svg too. A sampler that's sent to
+`/dev/stdout` is added to whatever is there, unless that's a den.
 
 If either output's folder is missing, or it's a folder itself, or you may not write there, both
 outputs stay as they were. A failure that only shows at the last moment may still leave a new WAV
@@ -131,7 +135,8 @@ to the score. Nor do the proofs rule out a crash. These are only tested:
   its pitch, and isn't covered there. No thread reaches into a rest, and backs never cross. Every
   snake begins in the cliff and ends in the sun, with both eyes showing. In a few chosen dens,
   bodies are whole through rests and the widest leap, and the scenery fits the tallest cloth.
-- **The files.** They hold that sound and that sampler, and other readers open both. Two names for
+- **The files.** They hold that sound and that sampler, and other readers open both. A file of
+  random bytes is kept, as is one that only nearly begins as a WAV or an SVG does. Two names for
   one file are refused, and a sampler on standard output has nothing after it. An output that can't
   be saved, in any of sixteen ways, changes no file. Permissions are tried on a simulated disk.
   Three dens from before there were leaps and rests still make the same bytes, and so does Mary

@@ -47,13 +47,31 @@ fn read_den(operand: cli.FileOrDash?) -> Source {
 const searched_bytes = 1 << 20
 
 // Text has no zero bytes. A WAV's header does, so samples that spell a snake by chance aren't seen.
-fn holds_a_den(path: Path) -> Bool {
-  file = io.open(path)
-  (text, _) = file.reader(max_bytes: searched_bytes).read_all().cut(0)
-  den.has_a_snake(text.utf8_lossy())
+fn holds_a_den(start: [u8]) -> Bool { den.has_a_snake(start.cut(0).0.utf8_lossy()) }
+
+fn is_wav_or_svg(start: [u8]) -> Bool {
+  (start.starts_with("RIFF") and start.slice(8, 12) == "WAVE".bytes)
+    or start.starts_with("<svg")
+    or start.starts_with("<?xml")
 }
 
-// A den's file isn't always known, and an output may be some other den, so its contents count too.
+// A terminal or /dev/null doesn't count, since there's no file there for the story to spoil.
+fn is_stream(path: Path, stream: Path) -> Bool {
+  printed = io.stat(stream) else return false
+  printed.kind is not :char_device and io.stat(path) is some(file) and file.is_same_file(printed)
+}
+
+// `io.save` adds to the file of standard output or error if it's given a descriptor's name. By any
+// other name, it replaces that file too.
+fn is_added_to(path: Path) -> Bool {
+  spelling = "{path}"
+  names = spelling.split('/').filter(name => name is not "" | ".")
+  spelling.starts_with("/")
+    and names is ["dev", "stdin" | "stdout" | "stderr"] | ["dev", "fd", _]
+    and (is_stream(path, "/dev/stdout") or is_stream(path, "/dev/stderr"))
+}
+
+// A den's file isn't always known, and an output may be any file at all, so its contents count too.
 fn refuse_overwriting(source: Source, output: Path) {
   claim if succeeds {
     io.stat(output) called and every io.stat(_) returned found {
@@ -68,8 +86,16 @@ fn refuse_overwriting(source: Source, output: Path) {
     fail cli.invalid("snakes", "{output} is the den itself")
   }
 
-  if other.kind is :file and other.size > 0 and holds_a_den(output) {
+  if other.kind is not :file or other.size == 0 { return }
+
+  opened = io.open(output)
+  start = opened.reader(max_bytes: searched_bytes).read_all()
+  if holds_a_den(start) {
     fail cli.invalid("snakes", "{output} holds a den, so it can't be an output")
+  }
+
+  if not is_wav_or_svg(start) and not is_added_to(output) {
+    fail cli.invalid("snakes", "{output} isn't a WAV or an SVG, so it won't be replaced")
   }
 }
 
@@ -79,12 +105,6 @@ fn refuse_sharing(wav_path: Path, svg_path: Path) {
   if is_same_place or io.is_same_file(wav_path, svg_path) {
     fail cli.invalid("snakes", "the sound and the sampler need a file each")
   }
-}
-
-// A terminal or /dev/null doesn't count, since there's no file there for the story to spoil.
-fn is_standard_output(path: Path) -> Bool {
-  printed = io.stat("/dev/stdout") else return false
-  printed.kind is not :char_device and io.stat(path) is some(file) and file.is_same_file(printed)
 }
 
 type Abandoned {}
@@ -104,7 +124,7 @@ fn refuse_unsavable(path: Path) {
 // `io.save` writes a name in /dev or /sys in place, so that save can't be abandoned. A device is
 // tried by writing nothing to it, but that would empty a file.
 fn refuse_unwritable(path: Path) {
-  if is_standard_output(path) { return }
+  if is_stream(path, "/dev/stdout") { return }
 
   if io.stat(path)?.kind != :file {
     io.save(path, "")
@@ -153,7 +173,7 @@ fn run() {
 
   // Some names only show that they're one file once it exists, as when a link led to nothing.
   refuse_sharing(wav_path, svg_path)
-  is_printed = is_standard_output(svg_path)
+  is_printed = is_stream(svg_path, "/dev/stdout")
   io.save(svg_path, sampler.embroider(canon))
   if is_printed { io.print_error(story.tell(canon)) } else { Console.print(story.tell(canon)) }
 }

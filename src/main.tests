@@ -186,8 +186,15 @@ test "nor is one that begins as they do, but has a snake in it" with scenarios {
 }
 
 // Samples can spell a snake by chance.
-test "an old output that isn't a den is replaced" with scenarios {
-  before = each("", "RIFF\u{0}\u{0}\nc/\n", "<svg>\n</svg>\n", "a note\n# c/\n")
+test "an empty file, a WAV or an SVG is replaced, by either output" with scenarios {
+  before = each(
+    "",
+    "RIFF....WAVE",
+    "RIFF\u{0}\u{0}\u{0}\u{0}WAVE\nc/\n",
+    "<svg",
+    "<svg>\n# c/\n</svg>\n",
+    "<?xml version=\"1.0\"?>\n<svg xmlns=\"http://www.w3.org/2000/svg\"/>\n",
+  )
   with_tool(() => {
     write_file("snakes.wav", before)
     write_file("snakes.svg", before)
@@ -288,8 +295,8 @@ table Unsavable    | path: Str {
 }
 
 fn lay_obstacles() {
-  for path in ["old", "folder/old", "locked/old", "/dev/folder/a"] { write_file(path, "old") }
-  for path in ["read-only", "/dev/read-only", "/sys/read-only"] { write_file(path, "old") }
+  for path in ["old", "folder/old", "locked/old", "/dev/folder/a"] { write_file(path, "<svg/>") }
+  for path in ["read-only", "/dev/read-only", "/sys/read-only"] { write_file(path, "<svg/>") }
   scenarios.main_host().run_function(() => {
     file_details.chmod("read-only", 0o444)
     file_details.chmod("/dev/read-only", 0o444)
