@@ -1,5 +1,6 @@
 // These tests run the real main on a simulated machine.
 import file_details
+import sim
 import server/scenarios { CommandResult, read_file, read_file_bytes, run_command, write_file }
 import ./scribbles { Scribbles }
 
@@ -201,6 +202,64 @@ test "an empty file, a WAV or an SVG is replaced, by either output" with scenari
     expect run_command("-", input: "c").exit_code == 0
     expect read_file_bytes("snakes.wav")?.contains("WAVEfmt") == true
     expect read_file("snakes.svg")?.contains("Music for Waking Snakes") == true
+  })
+}
+
+// A save writes a hidden draft, and then renames it. Returns how much of that has been written.
+fn draft_size(name: Str) -> Size {
+  every_file().map((path, bytes) => if path.starts_with(".{name}.") { bytes.size } else { 0 }).sum()
+}
+
+// The command is paused before each of its file operations in turn, in four shifts.
+test "a den that takes an output's name is kept, until that output is whole" with scenarios {
+  set_time_limit(120s)
+  (name, shift) = (each("snakes.wav", "snakes.svg"), each(1..=4))
+  with_tool(() => {
+    for operation in shift..1000 by 4 {
+      for path, _ in every_file() { scenarios.remove_file(path) }
+      write_file("my.den", "c")
+      (result, moved) = sim.pause_at_file_operation(
+        operation,
+        1m,
+        () => run_command("my.den --sun 0:07"),
+        _ => {
+          before = (draft_size(name), read_file_bytes(name) is not none)
+          scenarios.main_host().run_function(() => io.rename("my.den", "./{name}"))
+          before
+        },
+      )
+      (drafted, was_saved) = moved else return
+      left = read_file_bytes(name) else panic("the name is gone")
+      if left != "c".bytes {
+        expect drafted == left.size
+      } else if not was_saved {
+        expect result.exit_code == 2 and result.stdout == ""
+        expect result.stderr.contains("\"{name}\"") or result.stderr.contains("\"my.den\": no such")
+        expect every_file().all((path, _) => path == name or path == "snakes.wav")
+      }
+    }
+
+    panic("the command has more operations than were tried")
+  })
+}
+
+// Root may write any file, so test/moved.sh can't try this.
+test "an output that's made read-only during the run is kept" with scenarios {
+  name = each("snakes.wav", "snakes.svg")
+  with_tool(() => {
+    write_file(name, "<svg/>")
+    (result, _) = sim.pause_at_file_operation(
+      50,
+      1m,
+      () => run_command("pair.den --sun 1:00"),
+      _ => {
+        expect draft_size("snakes.wav") > 0
+        scenarios.main_host().run_function(() => file_details.chmod("./{name}", 0o444))
+      },
+    )
+    expect result
+      == CommandResult { exit_code: 2, stderr: "snakes: \"{name}\": access is denied\n" }
+    expect read_file(name) == "<svg/>"
   })
 }
 

@@ -1,26 +1,47 @@
 #!/bin/sh
-# Changes an output's name while the built program is making the sound.
+# Changes what an output's name means while the built program is making the sound.
 set -eu
 
-# Takes the command that makes the change. The program is held still for it, once its save has begun.
-run_during() {
-  rm -rf out
-  mkdir out
+# Takes the output that should be refused, and the command that makes the change. The program is
+# held still for that, once its save has begun.
+check_refused() {
   echo 'c/' > my.den
   "$PROGRAM" my.den --sun 4:00 --wav out/a.wav --svg out/a.svg > story 2> refusal &
   pid=$!
-  until [ -n "$(ls -A out)" ]; do kill -0 "$pid"; done
+  until ls -A out | grep -q '^[.]'; do kill -0 "$pid"; done
   kill -STOP "$pid"
-  "$@"
+  sh -c "$2" || { kill -KILL "$pid"; exit 1; }
   kill -CONT "$pid"
   code=0
   wait "$pid" || code=$?
+  test "$code" = 2
+  test ! -s story
+  grep -qF "$1" refusal
+  test "$(ls -A out)" = "$(ls out)"
+}
+
+start_afresh() {
+  rm -rf out
+  mkdir out
 }
 
 for name in out/a.wav out/a.svg; do
-  run_during mv my.den "$name"
-  test "$code" = 2
-  test ! -s story
-  grep -qF "$name" refusal
-  test "$(cat "$name")" = 'c/'
+  for change in 'mv my.den' 'ln my.den' 'ln -s ../my.den' 'cp my.den'; do
+    start_afresh
+    check_refused "$name" "$change $name"
+    test "$(cat "$name")" = 'c/'
+  done
+
+  start_afresh
+  check_refused "$name" "echo 'Things to try' > $name"
+  test "$(cat "$name")" = 'Things to try'
+
+  start_afresh
+  check_refused "$name" "mkfifo $name"
+  test -p "$name"
 done
+
+# The two outputs become one file.
+start_afresh
+check_refused out/a.wav "echo '<svg/>' > out/a.svg && ln -s a.svg out/a.wav"
+test -L out/a.wav
