@@ -18,6 +18,13 @@ never if it's the den or is text with a snake on any line. Otherwise it names th
 2 and changes no file. That goes for snakes.wav and snakes.svg too. A sampler that's sent to
 `/dev/stdout` is added to whatever is there, unless that's a den.
 
+A run can take minutes, so each output is judged again once its new file is whole and on the disk.
+If it would now be refused, or it's a link that now leads elsewhere, it's kept and named, and the
+command exits with 2. A new WAV stays if the sampler is refused so late. **One instant is
+unguarded:** a file that takes an output's name between that last look and the rename that follows
+it is still replaced. The look goes by name, so it also misses a file in an output's own folder, if
+you've renamed that folder during the run and made another in its place.
+
 If either output's folder is missing, or it's a folder itself, or you may not write there, both
 outputs stay as they were. A failure that only shows at the last moment may still leave a new WAV
 beside an old sampler, as when the disk fills, one output is a link to the other that led to
@@ -111,7 +118,8 @@ These are proved of the score, which is the list of notes that both files are ma
   no other.
 
 It's also proved that the command writes no file until it has read a den, found no mistake in it and
-made a score. If it knows which file the den is in, it first checks that the output isn't that file.
+made a score. If it knows which file the den is in, it first checks that the output isn't that file,
+and checks again after the new file is on the disk, before it replaces the old one.
 
 No proof says that the den was read rightly, or that the sound, the sampler and the story are true
 to the score. Nor do the proofs rule out a crash. These are only tested:
@@ -136,7 +144,9 @@ to the score. Nor do the proofs rule out a crash. These are only tested:
   snake begins in the cliff and ends in the sun, with both eyes showing. In a few chosen dens,
   bodies are whole through rests and the widest leap, and the scenery fits the tallest cloth.
 - **The files.** They hold that sound and that sampler, and other readers open both. A file of
-  random bytes is kept, as is one that only nearly begins as a WAV or an SVG does. Two names for
+  random bytes is kept, as is one that only nearly begins as a WAV or an SVG does. A den is
+  moved to each output's name before each file operation of a run, and is kept unless that output
+  was already whole. Two names for
   one file are refused, and a sampler on standard output has nothing after it. An output that can't
   be saved, in any of sixteen ways, changes no file. Permissions are tried on a simulated disk.
   Three dens from before there were leaps and rests still make the same bytes, and so does Mary

@@ -1,4 +1,5 @@
 import cli
+import file_changes
 import io
 import ./clock
 import ./den
@@ -71,8 +72,7 @@ fn is_added_to(path: Path) -> Bool {
     and (is_stream(path, "/dev/stdout") or is_stream(path, "/dev/stderr"))
 }
 
-// A den's file isn't always known, and an output may be any file at all, so its contents count too.
-fn refuse_overwriting(source: Source, output: Path) {
+fn stat_unless_den(source: Source, output: Path) -> io.Stat? {
   claim if succeeds {
     io.stat(output) called and every io.stat(_) returned found {
       if found is some(other) and source.file is some(file) {
@@ -81,11 +81,19 @@ fn refuse_overwriting(source: Source, output: Path) {
     }
   }
 
-  other = io.stat(output) else return
+  other = try io.stat(output)
   if source.file is some(file) and file.is_same_file(other) {
     fail cli.invalid("snakes", "{output} is the den itself")
   }
 
+  other
+}
+
+// A den's file isn't always known, and an output may be any file at all, so its contents count too.
+fn refuse_overwriting(source: Source, output: Path) {
+  claim if succeeds { stat_unless_den(source, output) returned _ }
+
+  other = stat_unless_den(source, output) else return
   if other.kind is not :file or other.size == 0 { return }
 
   opened = io.open(output)
@@ -99,32 +107,35 @@ fn refuse_overwriting(source: Source, output: Path) {
   }
 }
 
-fn refuse_sharing(wav_path: Path, svg_path: Path) {
+fn refuse_sharing(output: Path, other_output: Path) {
   // Unlike is_same_file, this also compares files that don't exist yet.
-  is_same_place = io.is_within(wav_path, svg_path) and io.is_within(svg_path, wav_path)
-  if is_same_place or io.is_same_file(wav_path, svg_path) {
-    fail cli.invalid("snakes", "the sound and the sampler need a file each")
+  is_same_place = io.is_within(output, other_output) and io.is_within(other_output, output)
+  if is_same_place or io.is_same_file(output, other_output) {
+    fail cli.invalid("snakes", "the sound and the sampler need a file each, but {output} is both")
   }
 }
 
-type Abandoned {}
+type Abandoned { name: Text }
 
-// Fails as `io.save` would for a missing folder, a folder's name or a lack of permission. It finds
-// out by beginning a save and abandoning it, which leaves the file as it was.
-fn refuse_unsavable(path: Path) {
-  io.save_with(path, _ => fail Abandoned {}) catch failure {
+// Returns the name of the file that a save would replace, once links are followed, or none if
+// `io.save` would write in place, as in /dev or /sys. It finds out by beginning a save and
+// abandoning it, so it fails for a missing folder, a folder's name or a lack of permission.
+fn destination(path: Path) -> Text? {
+  file_changes.save_by_writer(path, draft => fail Abandoned { name: draft.name }) catch failure {
     match failure {
-      Abandoned(_) => {}
-      io.Error { reason: :invalid, .. } => refuse_unwritable(path)
+      Abandoned(save) => return save.name
+      io.Error { reason: :invalid, .. } => {}
       io.Error(e) => fail io.error(path, e.reason)  // `e` may name where a link leads.
     }
   }
+
+  none
 }
 
-// `io.save` writes a name in /dev or /sys in place, so that save can't be abandoned. A device is
-// tried by writing nothing to it, but that would empty a file.
-fn refuse_unwritable(path: Path) {
-  if is_stream(path, "/dev/stdout") { return }
+// A save in place can't be abandoned. A device is tried by writing nothing to it, but that would
+// empty a file.
+fn refuse_unsavable(path: Path) {
+  if destination(path) is not none or is_stream(path, "/dev/stdout") { return }
 
   if io.stat(path)?.kind != :file {
     io.save(path, "")
@@ -133,9 +144,52 @@ fn refuse_unwritable(path: Path) {
   }
 }
 
+// A run can take minutes, in which a name may come to mean another file. And some names only show
+// that they're one file once it exists, as when a link led to nothing.
+fn judge_again(source: Source, output: Path, other_output: Path) {
+  refuse_sharing(output, other_output)
+  refuse_overwriting(source, output)
+}
+
+// The new file is whole and on the disk before the old one is judged, so only a rename is left.
+fn replace_output<E>(
+  source: Source,
+  output: Path,
+  other_output: Path,
+  fill: fn(fn([u8]) fails io.Error) fails E | io.Error,
+) {
+  file_changes.save_by_writer(output, draft => {
+    claim if succeeds {
+      file_changes.Writer.sync returned _ and after file_changes.Writer.sync returned _ {
+        refuse_overwriting(source, output) returned _
+      }
+    }
+
+    fill(bytes => draft.add(bytes))
+    draft.sync()
+    judge_again(source, output, other_output)
+
+    // The output may have become unsavable, or a link to some other file than the draft's.
+    if destination(output) != draft.name { fail io.error(output, :changed) }
+  })
+}
+
+// The old sound is only replaced once its save ends, so a refusal of either output keeps both.
+fn record_sound(canon: score.Score, svg_path: Path, add: fn([u8]) fails io.Error) {
+  refuse_unsavable(svg_path)
+  wav.record(canon, add)
+}
+
 // Nothing is written until the den has been read without a mistake, and has made a score. Nor is
 // any file written that wasn't first told apart from the den.
 claim before io.save_with(path, _, _) {
+  den.parse returned _
+    and score.compose returned _
+    and last read_den returned source
+    and refuse_overwriting(source, path) returned _
+}
+
+claim before file_changes.save_by_writer(path, _, _) {
   den.parse returned _
     and score.compose returned _
     and last read_den returned source
@@ -149,7 +203,14 @@ claim before io.save(path, _, _) {
     and refuse_overwriting(source, path) returned _
 }
 
-claim never uses files except [files.read, io.save_with, io.save]
+claim never uses files except [
+  files.read,
+  io.save_with,
+  io.save,
+  file_changes.save_by_writer,
+  file_changes.Writer.add,
+  file_changes.Writer.sync,
+]
 
 fn run() {
   options = cli.read<Options>("snakes")
@@ -165,16 +226,22 @@ fn run() {
   refuse_overwriting(source, svg_path)
   refuse_sharing(wav_path, svg_path)
 
-  // The old sound is only replaced once this save ends, so a refusal of either output keeps both.
-  io.save_with(wav_path, add => {
-    refuse_unsavable(svg_path)
-    wav.record(canon, add)
-  })
+  if destination(wav_path) is none {
+    // This drops the sound for /dev/null, and refuses any other such name.
+    io.save_with(wav_path, add => record_sound(canon, svg_path, add))
+  } else {
+    replace_output(source, wav_path, svg_path, add => record_sound(canon, svg_path, add))
+  }
 
-  // Some names only show that they're one file once it exists, as when a link led to nothing.
-  refuse_sharing(wav_path, svg_path)
+  picture = sampler.embroider(canon)
+  judge_again(source, svg_path, wav_path)
   is_printed = is_stream(svg_path, "/dev/stdout")
-  io.save(svg_path, sampler.embroider(canon))
+  if destination(svg_path) is none {
+    io.save(svg_path, picture)
+  } else {
+    replace_output(source, svg_path, wav_path, add => add(picture))
+  }
+
   if is_printed { io.print_error(story.tell(canon)) } else { Console.print(story.tell(canon)) }
 }
 

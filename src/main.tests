@@ -372,15 +372,12 @@ fn every_file() -> Map<Text, List<u8>> { scenarios.main_host().edit_disk(disk =>
 test "if either output can't be saved, it's named, and no file changes or appears" with scenarios {
   bad = each(Unsavable.all).path
   (bad_option, other_option) = each(("--wav", "--svg"), ("--svg", "--wav"))
-
-  // A sound that's saved through a link goes by the name that the link leads to.
-  named = if (bad_option, bad) == ("--wav", "to-folder") { "folder" } else { bad }
   with_tool(() => {
     lay_obstacles()
     before = every_file()
     for other in ["old", "new"] {
       result = run_command("- {bad_option} {bad} {other_option} {other}", input: "c")
-      expect result.exit_code == 2 and result.stdout == "" and result.stderr.contains("\"{named}")
+      expect result.exit_code == 2 and result.stdout == "" and result.stderr.contains("\"{bad}")
       is_unchanged = every_file() == before
       expect is_unchanged
     }

@@ -45,3 +45,9 @@ done
 start_afresh
 check_refused out/a.wav "echo '<svg/>' > out/a.svg && ln -s a.svg out/a.wav"
 test -L out/a.wav
+
+# The den takes the place that the sound's name led to, and that name is turned elsewhere.
+start_afresh
+ln -s first.wav out/a.wav
+check_refused out/a.wav 'mv my.den out/first.wav && ln -sf second.wav out/a.wav'
+test "$(cat out/first.wav)" = 'c/'
