@@ -111,6 +111,23 @@ test "a note is still heard where other sounds work against it" {
   )
 }
 
+// How strong one pitch is between two ticks, measured against another.
+fn balance(file: [u8], from: Int, to: Int, pitch: scale.Pitch, against: scale.Pitch) -> F64 {
+  ears = channels(file, from, to)
+  level_at(ears, scale.hertz(pitch)) / level_at(ears, scale.hertz(against))
+}
+
+test "a snake that basks two octaves above a unison adds to its own pitch" {
+  set_time_limit(120s)
+  (high, low, low_pitch) = each(("c'\n", "C\n", 25), ("g\n", "G,\n", 23))
+  (above, below) = each((3, 3), (2, 2))
+  dens = [low.repeat(above) + high + low.repeat(below), low.repeat(above + below)]
+  [with_it, without] = dens.map(
+    text => balance(recorded(text, 30), 40, 192, low_pitch + 10, low_pitch)
+  ) else panic("two dens")
+  expect with_it > 1.5 * without
+}
+
 test "the example swells from each quarter to the next, and then into the chord" {
   set_time_limit(120s)
   canon = score.compose(den.parse(example))
