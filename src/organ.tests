@@ -1,3 +1,5 @@
+import vectors { Vec2 }
+import ./cave { Cave }
 import ./den
 
 // Measures how much of one frequency is in the sound.
@@ -31,6 +33,60 @@ test "every note of a canon is heard, even in unison" {
     for note in voice.notes {
       expect strength_of(organ.play(canon, middle(note)), scale.hertz(note.pitch)) > 0.1
     }
+  }
+}
+
+// One frequency of a sound, as an arrow with its strength and its phase. Two sounds add to each
+// other there, however loud either is, if their arrows are less than a right angle apart.
+fn arrow_of(sound: [F64], hertz: F64) -> Vec2<F64> {
+  var arrow = Vec2 { x: 0.0, y: 0.0 }
+  for at, sample in sound {
+    angle = tau * hertz * F64(at) / F64(frames_per_second)
+    taper = (pi * F64(at) / F64(sound.size)).sin().powi(2)
+    arrow += Vec2 { x: angle.cos(), y: angle.sin() }.scale(sample * taper / F64(sound.size))
+  }
+
+  arrow
+}
+
+// Snakes at different stages can be up to nine octaves apart. The echo can turn two arrows by
+// nearly a right angle, so they have to leave the pipes pointing the same way.
+test "no pipe works against one that's octaves above it, early in a piece or hours into it" {
+  set_time_limit(120s)
+  organ = Organ.new()
+  start = each(0, 6 * 3600 * frames_per_second)
+  sounds = organ.pipes.map(pipe => List.filled_by(frames_per_second, at => pipe.sample(start + at)))
+  for high, sound in sounds {
+    own = arrow_of(sound, scale.hertz(high))
+    for low in high % 5..high by 5 {
+      // A pipe has next to nothing at a pitch that's far above it.
+      below = arrow_of(sounds[low], scale.hertz(high))
+      expect below.length() < 1e-5 or below.dot(own) > 0.999 * below.length() * own.length()
+    }
+  }
+}
+
+// Returns each ear's arrow once the echo has settled, for a tone from one side of the organ.
+fn echoed_arrows(hertz: F64, side: F64) -> List<Vec2<F64>> {
+  var room = Cave.new()
+  frames = List.filled_by(2 * frames_per_second, at => {
+    tone = (tau * hertz * F64(at) / F64(frames_per_second)).sin()
+    room.echo(Frame { left: tone * side.cos(), right: tone * side.sin() })
+  })
+
+  settled = frames.last_items(frames_per_second / 2)
+  [settled.map(frame => frame.left), settled.map(frame => frame.right)].map(
+    ear => arrow_of(ear, hertz)
+  )
+}
+
+test "nor does the echo set the first and last snakes of a crowd against each other" {
+  set_time_limit(120s)
+  for pitch in steps_per_octave..=scale.highest_pitch {
+    first = echoed_arrows(scale.hertz(pitch), side: 0.1 * pi)
+    last = echoed_arrows(scale.hertz(pitch), side: 0.4 * pi)
+    expect first[0].dot(last[0]) + first[1].dot(last[1]) > 0.0
+    expect (first[0] + first[1]).dot(last[0] + last[1]) > 0.0  // In mono.
   }
 }
 

@@ -1,4 +1,5 @@
 import math { tau }
+import random
 import ./clock { Seconds }
 import ./den
 import ./scale
@@ -126,6 +127,23 @@ test "a snake that basks two octaves above a unison adds to its own pitch" {
     text => balance(recorded(text, 30), 40, 192, low_pitch + 10, low_pitch)
   ) else panic("two dens")
   expect with_it > 1.5 * without
+}
+
+test "a snake that's any octaves above any crowd adds to its own pitch, at every stage" {
+  set_time_limit(120s)
+  octaves = each(1..=5)
+  crowd = each(1, 4, 9)
+  var rng = random.new(u64(10 * octaves + crowd))
+  (head, place) = (rng.below(26 - 5 * octaves), rng.below(crowd + 1))
+  var lines = List.filled(crowd, scribbles.Scribble { depth: 0, head, marks: [:hold] })
+  without = recorded(scribbles.typed(lines))
+  lines.insert(place, scribbles.Scribble { ..lines[0], head: head + 5 * octaves })
+  with_it = recorded(scribbles.typed(lines))
+  for stage, (from, to) in [(0, 32), (32, 48), (48, 64), (64, 80), (80, 96)] {
+    low = head + 5 * stage
+    high = low + 5 * octaves
+    expect balance(with_it, from, to, high, low) > balance(without, from, to, high, low)
+  }
 }
 
 test "the example swells from each quarter to the next, and then into the chord" {
