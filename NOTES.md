@@ -28,8 +28,9 @@
 11. In a piece made with `--sun`, the chord falls within half a slow beat of my time.
 12. Up to the earlier of the two chords, each snake has the same notes at the same times with
     `--sun` as without it.
-13. Without `--sun`, every den gives the same story, WAV and SVG as before there was that option,
-    byte for byte.
+13. Without `--sun`, every den gives the same story and SVG as before there was that option, byte
+    for byte.
+14. A snake that sings octaves above others never weakens its own pitch.
 
 ## Other rules that a user would notice
 - A hold is a tie. It makes the note before it a beat longer, so that it's one sound and one stitch,
@@ -45,8 +46,10 @@
 - The music ends louder than it began, both just before the chord and in it. It may dip on the way,
   and snakes that bask in unison can be louder than their chord. "Just before" is the last 2.56
   seconds' worth of sound, leaving out the times when every snake rests.
-- Every note is played, but the echo or a lower snake's overtone may thin its fundamental for a
-  beat.
+- Every note is played, but the echo, or the overtone of a snake that isn't whole octaves below, may
+  thin its fundamental in passing.
+- A pitch's strength is judged with both ears together. In the ear that's further from a snake, the
+  echo may set it against snakes on the other side.
 - A huge piece gets a huge sampler, with no less detail.
 - The music begins when the thaw reaches the shallowest snake, so indenting every line changes
   nothing. A tab counts as four spaces.

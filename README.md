@@ -133,9 +133,11 @@ to the score. Nor do the proofs rule out a crash. These are only tested:
   or too long, and the earliest time that's told. Chosen dens are checked for their swell, their
   notes and their stitches, with the earliest sun and with a later one.
 - **The organ.** It plays each snake of twelve, and the first and last of 130. A held note is
-  unbroken, a repeated note is a new sound, and a rest is silent.
+  unbroken, a repeated note is a new sound, and a rest is silent. Every two pipes that are octaves
+  apart are in step at the upper one's pitch, and the echo doesn't set them against each other.
 - **The finished WAV.** In eighteen dens, which between them use every pipe, each beat of each note
-  has that note's frequency. The example grows louder in each quarter, and 57 other dens end louder
+  has that note's frequency. A snake that's one to five octaves above as many as nine others adds to
+  its own pitch at every stage. The example grows louder in each quarter, and 57 other dens end louder
   than they began. Two that rest long before the chord still open audibly. These are measurements:
   in a crowd, or over a unison, an ear may not pick out a note that's there.
 - **The finished SVG,** read in the order that it's painted, for random dens and crowds of forty.
@@ -149,7 +151,6 @@ to the score. Nor do the proofs rule out a crash. These are only tested:
   was already whole. Two names for
   one file are refused, and a sampler on standard output has nothing after it. An output that can't
   be saved, in any of sixteen ways, changes no file. Permissions are tried on a simulated disk.
-  Three dens from before there were leaps and rests still make the same bytes, and so does Mary
-  from before there was `--sun`.
+  The bytes that four dens make are pinned.
 
 Every sample is checked for clipping as it's written.

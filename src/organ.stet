@@ -34,15 +34,23 @@ fn partial_strength(partial: Int, fundamental: F64) -> F64 {
   reed + flute
 }
 
-// Every pipe has the same power. Its partials are out of step, which keeps its peaks low.
+// A partial that's whole octaves above the fundamental is some higher pipe's own pitch, so it keeps
+// in step with that pipe. The rest are out of step, which keeps the peaks low.
+table partial_phase(partial: Int) -> F64 {
+  1 or 2 or 4 or 8 or 16 or 32 => 0.0
+  else                         => F64((partial - 1) * (partial - 1))
+}
+
+// Every pipe has the same power.
 fn Pipe.new(pitch: Pitch) -> Pipe {
   hertz = scale.hertz(pitch)
   strengths = List.filled_by(40, i => partial_strength(i + 1, hertz))
   total = strengths.sum(strength => strength * strength).sqrt()
   var wave = List.filled(wave_size + 1, 0.0)
   for i, strength in strengths {
+    phase = partial_phase(i + 1)
     for at, edit sample in wave {
-      sample += strength / total * (tau * F64((i + 1) * at) / F64(wave_size) + F64(i * i)).sin()
+      sample += strength / total * (tau * F64((i + 1) * at) / F64(wave_size) + phase).sin()
     }
   }
 
@@ -114,7 +122,7 @@ pub fn Organ.play(self, score: Score, tick: Int) -> List<Frame> {
     for at, edit frame in frames {
       now = first_frame + at
       sound = loudness(note.pitch) * @pipes[note.pitch].sample(now)
-        + 0.35 * coupled.sum(pitch => @pipes[pitch].sample(now))
+        + 0.24 * coupled.sum(pitch => @pipes[pitch].sample(now))
       level = sound * envelope(note, now, speech) * swell(score, now)
       frame.left += level * left
       frame.right += level * right

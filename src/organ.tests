@@ -132,7 +132,7 @@ test "a held note sounds without a break, and swells" {
 
   // A fiftieth of a second holds two of this note's cycles.
   for moment in frames.chunks(frames_per_second / 50) {
-    expect moment.any(frame => frame.left.abs() > 0.25)
+    expect (moment.sum(frame => frame.left * frame.left) / F64(moment.size)).sqrt() > 0.14
   }
 
   powers = frames.chunks(frames.size / 4).map(part => part.sum(frame => frame.left * frame.left))

@@ -27,17 +27,17 @@ check_files snakes.wav 504 snakes.svg 6
 cmp snakes.wav again.wav
 cmp snakes.svg again.svg
 
-# Dens that only step and hold make the files that they made before there were leaps and rests. The
-# second has a softened opening and a finer thread, and the third all but fills the usual cloth.
+# These files are pinned, so that none changes by accident. The second den has a softened opening
+# and a finer thread, and the third all but fills the usual cloth.
 printf 'G/\nG-\n' | "$PROGRAM" - --wav soft.wav --svg soft.svg > /dev/null
 python3 -c 'print("@/\n" * 13)' | "$PROGRAM" - --wav full.wav --svg full.svg > /dev/null
 sha256sum --check --quiet <<'SUMS'
 9596a6d0f214fd9c19139c3e27793fff815e7d847072284b03ec79f840f975d5  story
-7d2e76213df0d2a2146d822587a50cd1a02608bfecaa7afc9353480f6149eba6  snakes.wav
+891aa5ce64d43af52193c1b31bca9d62062d0cd726d3ce1c0054b507ce5760f7  snakes.wav
 d02b9a306f4d202d7c9bf7d14719600c72bd98c6b92019c68567582a5b9975e4  snakes.svg
-080eb2e16cfd7c9a22f3684584083adc4e35fa1e8dcc034fcf3f53ba4a1eafb4  soft.wav
+c6c17219bbdf7cceda9ceadeee756b77d31153cb02c3f26e6e7a677a25093fd9  soft.wav
 ed6bb21c62ab3f3e41f89f63ff23a089124141e98d46abfc87a9957a00784594  soft.svg
-c9453cc06dcc34b81c28b83f5ad5a7dd5349dbd8fa587ec4f613411025371b2e  full.wav
+06275a6403c732bbcedabffc73c25400cd111afc6c816f77c516f9c619a53185  full.wav
 54334ec67936062b60e72ace5fa127b4ffd28c609e667c98c2438db0f6d0cdb6  full.svg
 SUMS
 
