@@ -348,3 +348,12 @@ test "the stitches, the faces and the sun follow a chord that's as early as can 
   check_sun(text, sunrise)
   check_faces_are_seen(text, sunrise)
 }
+
+const mary: Str = embed "../examples/mary.den"
+
+test "Mary's sampler opens large enough to read, and scrolls" {
+  set_time_limit(120s)
+  svg = embroider(score.compose(den.parse(mary)))
+  expect svg.cut('\n').0
+    == `<svg xmlns="http://www.w3.org/2000/svg" viewBox="0 0 11955.4 2200" width="5978" height="1100">`
+}
