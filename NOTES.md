@@ -28,8 +28,7 @@
 11. In a piece made with `--sun`, the chord falls within half a slow beat of my time.
 12. Up to the earlier of the two chords, each snake has the same notes at the same times with
     `--sun` as without it.
-13. Without `--sun`, every den gives the same story and SVG as before there was that option, byte
-    for byte.
+13. Without `--sun`, every den gives the same story as before there was that option.
 14. A snake that sings octaves above others never weakens its own pitch.
 
 ## Other rules that a user would notice
@@ -50,7 +49,8 @@
   thin its fundamental in passing.
 - A pitch's strength is judged with both ears together. In the ear that's further from a snake, the
   echo may set it against snakes on the other side.
-- A huge piece gets a huge sampler, with no less detail.
+- A huge piece gets a huge sampler, with no less detail. Whether it scrolls, and its size in pixels,
+  go by its `viewBox`, which is rounded to a tenth of a unit.
 - The music begins when the thaw reaches the shallowest snake, so indenting every line changes
   nothing. A tab counts as four spaces.
 - Blank lines and comments don't separate neighbours. A line may end with LF, CR LF or a lone CR.

@@ -86,6 +86,9 @@ right, and its middle is at the note's pitch, measured in that snake's own lane.
 back, longer than the needle holes between stitches, is a rest. A red thread leads from a note to
 the neighbour that it woke. Wide leaps or a crowd make the cloth taller, up to four times.
 
+A browser fits the sampler to its window, unless the cloth is more than three times as wide as it's
+tall. Then it opens at one pixel for two units, rounded up, and scrolls. Mary's is 5,978 by 1,100.
+
 Beware that a huge piece gets a huge sampler. A thousand snakes make an SVG of about 330 MB, and the
 longest wait makes one of about 600 MB, which takes 2 GB of memory. If a crowd waits that long, its
 taller cliff takes about four times as much of both. The latest `--sun` gives Mary's three
@@ -144,7 +147,8 @@ to the score. Nor do the proofs rule out a crash. These are only tested:
   Each note has one back stitch, which spans its time but for the needle holes, has its middle at
   its pitch, and isn't covered there. No thread reaches into a rest, and backs never cross. Every
   snake begins in the cliff and ends in the sun, with both eyes showing. In a few chosen dens,
-  bodies are whole through rests and the widest leap, and the scenery fits the tallest cloth.
+  bodies are whole through rests and the widest leap, and the scenery fits the tallest cloth. A
+  cloth of any size is given its size in pixels just when it's long enough to scroll.
 - **The files.** They hold that sound and that sampler, and other readers open both. A file of
   random bytes is kept, as is one that only nearly begins as a WAV or an SVG does. A den is
   moved to each output's name before each file operation of a run, and is kept unless that output

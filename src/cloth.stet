@@ -57,10 +57,23 @@ pub fn Cloth.patch(edit self, colour: Str, outline: [Point]) {
   @layers.push("<path fill=\"{colour}\" d=\"{path_data([outline])}Z\"/>\n")
 }
 
+// A length as the SVG gives it, so that what's rounded off can't add a pixel.
+fn tenths(length: F64) -> Int {
+  length.to_fixed(1).replace(".", "").to_int() else panic("a length is finite")
+}
+
+// A browser fits an SVG to its window unless it has a size in pixels, and a long cloth would then
+// be too small to read. So it gets one pixel for two units, and scrolls.
+fn Cloth.pixels(self) -> (Int?, Int?) {
+  (width, height) = (tenths(@width), tenths(@height))
+  if width > 3 * height { (width.ceil_div(20), height.ceil_div(20)) } else { (none, none) }
+}
+
 pub fn Cloth.svg(self, title: Str) -> Text {
   (width, height) = (number(@width), number(@height))
+  (pixels_wide, pixels_high) = @pixels()
   page: Html = """
-    <svg xmlns="http://www.w3.org/2000/svg" viewBox="0 0 {width} {height}">
+    <svg xmlns="http://www.w3.org/2000/svg" viewBox="0 0 {width} {height}" width="{pixels_wide}" height="{pixels_high}">
     <title>{title}</title>
     <pattern id="linen" width="12" height="12" patternUnits="userSpaceOnUse">
     <path d="M0,3h6M6,9h6" stroke="#f7f0de" stroke-width="4"/>

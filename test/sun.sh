@@ -14,7 +14,7 @@ DEN
 sha256sum --check --quiet <<'SUMS'
 1f5a9ccf65441604baec4a4fbe366ac7a646be6fa43356161f972b4b21945e0f  mary.story
 b931880bb01c625f38384ba4190ac92148a3c8f388cbf0e244b8f5021ad4c57a  mary.wav
-6e761080893560ea322b91e60bad0c89d9e7762c67047aa98d389ae95826d4cd  mary.svg
+3523b8c76397c6bcfa1022226b179dcb4ffc49772562e86a09c3c6612a3a3771  mary.svg
 SUMS
 
 # Takes a time for --sun, the time that the story should end with, and the chord's tick. The chord
