@@ -513,3 +513,33 @@ test "a --sun that no WAV could reach is refused, however many digits it has" wi
     "snakes: this spring would last {minutes} minutes, which is more than a WAV can hold\n",
   )
 }
+
+test "a den that no time can fit is too long for a WAV, whatever its --sun" with scenarios {
+  (holds, time, minutes) = each(
+    (3802, "3:30", "405"),
+    (3802, "405:39", "405"),
+    (3802, "405:40", "405"),
+    (4000, "0:00", "426"),
+    (4000, "410:00", "426"),
+    (4000, "500:00", "500"),
+    (4000, "4294967296:00", "4294967296"),
+  )
+  with_tool(() => {
+    expect run_command("- --sun {time}", input: "c{"-".repeat(holds)}\n") == CommandResult {
+      exit_code: 1,
+      stderr: "snakes: this spring would last {minutes} minutes, which is more than a WAV can hold\n",
+    }
+  })
+}
+
+test "the longest tune that fits is told its earliest time" with scenarios {
+  text = "c{"-".repeat(3801)}\n"
+  with_tool(() => {
+    result = run_command("- --sun 3:30", input: text)
+    expect result.exit_code == 1
+      and result.stdout == ""
+      and result.stderr.contains("405:32 or later")
+  })
+
+  expect score.compose(den.parse(text), 405 * 60 + 32, wav.longest_score_ticks) succeeds
+}
