@@ -154,6 +154,14 @@ pub fn compose(snakes: Den, sun: Seconds? = none, max_ticks: Int = Int.max_value
     }
   }
 
+  // The earliest time that's told has neither fault, so it isn't refused in its turn.
+  claim if fails TooEarly(told) {
+    nearest_slow_beat(told.earliest) + chord_ticks <= max_ticks and every i in 0..snakes.size {
+      nearest_slow_beat(told.earliest)
+        >= waking.wake(snakes)[i].tick + warming.way_to_sun(snakes[i].tune, 0)
+    }
+  }
+
   wakings = waking.wake(snakes)
   close = closing_tick(snakes, wakings, sun)
   if close + chord_ticks > max_ticks { fail TooLong { ticks: close + chord_ticks } }

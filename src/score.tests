@@ -187,3 +187,24 @@ test "a refusal tells the very first time that's late enough" (lines: Scribbles)
   expect compose(den.parse(text), earliest).voices.size == lines.size
   expect compose(den.parse(text), earliest - 1) fails TooEarly { .. }
 }
+
+test "under any limit, a refusal tells a time that's accepted, or the least length that won't fit" (
+  lines: Scribbles,
+  spare: i8,
+  sun: u8,
+) {
+  text = scribbles.typed(lines)
+  snakes = den.parse(text)
+  earliest = scribbles.earliest_sun(text)
+  shortest = compose(snakes, earliest).end()
+  max_ticks = shortest + spare
+  ticks = compose(snakes, max(Int(sun), earliest)).end()
+  if ticks > max_ticks {
+    expect compose(snakes, sun, max_ticks) fails TooLong { ticks }
+  } else if sun < earliest {
+    expect compose(snakes, sun, max_ticks) fails TooEarly { earliest }
+    expect compose(snakes, earliest, max_ticks) succeeds
+  } else {
+    expect compose(snakes, sun, max_ticks) succeeds
+  }
+}
