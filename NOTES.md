@@ -1,10 +1,7 @@
 # Notes
 
 ## Open questions about the spec
-- What should `--sun` do with a time at which some snake is still asleep or warming? The ticket
-  gives no earliest time, but keeps the pace and the wakings, so such a chord would break rule 3.
-  For now it's refused. A chord on the very beat that the last snake becomes warm is allowed, though
-  that snake then basks only in the chord. Should it have to bask for a note or a repeat first?
+None.
 
 ## Rules that must always hold
 1. My tune keeps its shape at every speed, leaps and rests included. Each stage plays the same steps
@@ -30,6 +27,7 @@
     `--sun` as without it.
 13. Without `--sun`, every den gives the same story as before there was that option.
 14. A snake that sings octaves above others never weakens its own pitch.
+15. An earliest time that I'm told is accepted when I ask for it.
 
 ## Other rules that a user would notice
 - A hold is a tie. It makes the note before it a beat longer, so that it's one sound and one stitch,
@@ -57,9 +55,9 @@
 - If the thaw and a neighbour would wake a snake on the same beat, the thaw gets the credit.
 - Without `--sun`, the chord falls on the first slow beat by which every snake has basked for four
   repeats.
-- A snake is fully warm once its last gliding repeat is over, rests included. A `--sun` whose slow
-  beat comes before that for any snake exits with 1, tells the earliest time that's late enough, and
-  writes nothing.
+- A snake is fully warm once its last gliding repeat is over, rests included. The chord may fall on
+  the very beat that the last snake becomes warm. A `--sun` whose slow beat is earlier exits with 1,
+  and writes nothing.
 - In the chord, the snakes take C, G and E by turns, resting or not, each at the nearest such pitch
   to its basking head that the organ has. The organ doubles them in the octaves below, so a lone
   snake ends on octaves of C.
@@ -68,6 +66,7 @@
   mistake, even if the next would come back, as in `C,,'`.
 - A piece is refused if it's too long for a WAV, which holds about six and three quarter hours.
   With `--sun` that goes by my time, however many digits it has, and not by the den's usual length.
+  The minutes that are told count the chord, and are rounded down.
 - An opening that wouldn't be 2 dB softer than the ending, such as a unison, is softened until it
   is.
 - Every piece has the same peak level, so the larger the crowd, the softer its first groan.

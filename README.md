@@ -78,6 +78,8 @@ Write one or more digits of minutes, a colon, and two digits of seconds from 00 
 is a wrong option. Every snake has to finish gliding before the chord, so a time that's too early
 exits with 1 and tells you the earliest, which is 3:24 for Mary. To end sooner, shorten your tunes
 or indent them less. A time after 405:39 exits with 1 too, since no WAV could hold the piece.
+So does every time, for a den that can't be warm by then. You're told the minutes of its shortest
+spring, or of yours if that's longer.
 
 ## Reading the sampler
 Each snake pours from an icy hollow in the cliff to the sun, and deeper snakes begin lower. Each
@@ -117,6 +119,7 @@ These are proved of the score, which is the list of notes that both files are ma
 - A score is refused if its chord would end after the limit on length, or if `--sun` would strike it
   before every snake is warm, and for no other reason. That the limit is what a WAV can hold is only
   tested.
+- If a score is refused as too early, the earliest time that comes with the refusal is accepted.
 - When the organ asks what a snake is singing, it's given each note for all of that note's time, and
   no other.
 
@@ -133,7 +136,7 @@ to the score. Nor do the proofs rule out a crash. These are only tested:
   give the same score as a simple model that acts the spring out.
 - **The story.** That it tells who woke when and why, and when the chord falls.
 - **The sun's time.** Reading `M:SS` and passing it to the score, whether a refusal says too early
-  or too long, and the earliest time that's told. Chosen dens are checked for their swell, their
+  or too long, the minutes that are told, and that no time before the earliest would do. Chosen dens are checked for their swell, their
   notes and their stitches, with the earliest sun and with a later one.
 - **The organ.** It plays each snake of twelve, and the first and last of 130. A held note is
   unbroken, a repeated note is a new sound, and a rest is silent. Every two pipes that are octaves

@@ -108,11 +108,14 @@ fn all_ready_at(snakes: Den, wakings: [Waking], basks: Size) -> Int {
   ready
 }
 
-fn closing_tick(snakes: Den, wakings: [Waking], sun: Seconds?) -> Int {
-  time = sun else return all_ready_at(snakes, wakings, usual_basks)
-  close = nearest_slow_beat(time)
-  all_warm = all_ready_at(snakes, wakings, basks: 0)
-  if close < all_warm { fail TooEarly { earliest: first_time_for(all_warm) } }
+fn closing_tick(snakes: Den, wakings: [Waking], sun: Seconds?, max_ticks: Int) -> Int {
+  ready = all_ready_at(snakes, wakings, basks: if sun is none { usual_basks } else { 0 })
+  close = if sun is some(time) { nearest_slow_beat(time) } else { ready }
+
+  // Length comes first, since a later time is no use to a den whose shortest spring won't fit.
+  ticks = max(close, ready) + chord_ticks
+  if ticks > max_ticks { fail TooLong { ticks } }
+  if close < ready { fail TooEarly { earliest: first_time_for(ready) } }
   close
 }
 
@@ -163,8 +166,7 @@ pub fn compose(snakes: Den, sun: Seconds? = none, max_ticks: Int = Int.max_value
   }
 
   wakings = waking.wake(snakes)
-  close = closing_tick(snakes, wakings, sun)
-  if close + chord_ticks > max_ticks { fail TooLong { ticks: close + chord_ticks } }
+  close = closing_tick(snakes, wakings, sun, max_ticks)
 
   var voices = List<Voice>()
   for i, snake in snakes {
