@@ -18,7 +18,8 @@ None.
 7. Nothing that I type as part of a snake is silently dropped. It's played, or it's pointed out by
    line and column.
 8. A run that's refused for a missing folder, a folder's name or a lack of permission changes no
-   file. A sticky folder's refusal is a last-moment failure, and isn't one of these.
+   file. A sticky folder's refusal is a last-moment failure, and isn't one of these. Nor is a
+   sampler that only becomes unsavable during the run.
 9. A rest is silent and bare. For all of its time, at every speed, its snake sounds no note, wakes
    nobody and has no back stitch.
 10. Two spellings of the same notes and rests give the same WAV.

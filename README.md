@@ -124,8 +124,9 @@ These are proved of the score, which is the list of notes that both files are ma
   no other.
 
 It's also proved that the command writes no file until it has read a den, found no mistake in it and
-made a score. If it knows which file the den is in, it first checks that the output isn't that file,
-and checks again after the new file is on the disk, before it replaces the old one.
+made a score. If it knows which file the den is in, it first checks that the output isn't that file.
+It checks again between syncing a draft and putting it in place. That every ordinary output is saved
+by such a draft, and that a file's contents are judged rightly, is only tested.
 
 No proof says that the den was read rightly, or that the sound, the sampler and the story are true
 to the score. Nor do the proofs rule out a crash. These are only tested:
@@ -136,28 +137,28 @@ to the score. Nor do the proofs rule out a crash. These are only tested:
   give the same score as a simple model that acts the spring out.
 - **The story.** That it tells who woke when and why, and when the chord falls.
 - **The sun's time.** Reading `M:SS` and passing it to the score, whether a refusal says too early
-  or too long, the minutes that are told, and that no time before the earliest would do. Chosen dens are checked for their swell, their
-  notes and their stitches, with the earliest sun and with a later one.
+  or too long, the minutes that are told, and that no time before the earliest would do. Chosen dens
+  are checked for their swell, their notes and their stitches, with the earliest sun and with a
+  later one.
 - **The organ.** It plays each snake of twelve, and the first and last of 130. A held note is
   unbroken, a repeated note is a new sound, and a rest is silent. Every two pipes that are octaves
   apart are in step at the upper one's pitch, and the echo doesn't set them against each other.
 - **The finished WAV.** In eighteen dens, which between them use every pipe, each beat of each note
-  has that note's frequency. A snake that's one to five octaves above as many as nine others adds to
-  its own pitch at every stage. The example grows louder in each quarter, and 57 other dens end louder
-  than they began. Two that rest long before the chord still open audibly. These are measurements:
-  in a crowd, or over a unison, an ear may not pick out a note that's there.
+  has that note's frequency. In fifteen dens, a snake that's one to five octaves above as many as
+  nine others adds to its own pitch at every stage. The example grows louder in each quarter, and 57
+  other dens end louder than they began. Two that rest long before the chord still open audibly.
+  These are measurements: in a crowd, or over a unison, an ear may not pick out a note that's there.
 - **The finished SVG,** read in the order that it's painted, for random dens and crowds of forty.
   Each note has one back stitch, which spans its time but for the needle holes, has its middle at
   its pitch, and isn't covered there. No thread reaches into a rest, and backs never cross. Every
   snake begins in the cliff and ends in the sun, with both eyes showing. In a few chosen dens,
-  bodies are whole through rests and the widest leap, and the scenery fits the tallest cloth. A
-  cloth of any size is given its size in pixels just when it's long enough to scroll.
+  bodies are whole through rests and the widest leap, and the scenery fits the tallest cloth. Cloths
+  of random sizes get a size in pixels just when they're long enough to scroll.
 - **The files.** They hold that sound and that sampler, and other readers open both. A file of
-  random bytes is kept, as is one that only nearly begins as a WAV or an SVG does. A den is
-  moved to each output's name before each file operation of a run, and is kept unless that output
-  was already whole. Two names for
-  one file are refused, and a sampler on standard output has nothing after it. An output that can't
-  be saved, in any of sixteen ways, changes no file. Permissions are tried on a simulated disk.
-  The bytes that four dens make are pinned.
+  random bytes is kept, as is one that only nearly begins as a WAV or an SVG does. A den is moved to
+  each output's name before each file operation of a run, and is kept unless that output was already
+  whole. Two names for one file are refused, and a sampler on standard output has nothing after it.
+  An output that can't be saved, in any of sixteen ways, changes no file. Permissions are tried on a
+  simulated disk. The bytes that four dens make are pinned.
 
 Every sample is checked for clipping as it's written.
