@@ -3,12 +3,12 @@
 set -eu
 
 # Takes the output that should be refused, and the command that makes the change. The program is
-# held still for that, once its save has begun.
+# held still for that, once there's some sound in its hidden draft.
 check_refused() {
   echo 'c/' > my.den
-  "$PROGRAM" my.den --sun 4:00 --wav out/a.wav --svg out/a.svg > story 2> refusal &
+  "$PROGRAM" my.den --sun 6:00 --wav out/a.wav --svg out/a.svg > story 2> refusal &
   pid=$!
-  until ls -A out | grep -q '^[.]'; do kill -0 "$pid"; done
+  until test -s "$(echo out/.*.wav.*)"; do kill -0 "$pid"; done
   kill -STOP "$pid"
   sh -c "$2" || { kill -KILL "$pid"; exit 1; }
   kill -CONT "$pid"
