@@ -13,6 +13,16 @@ pub fn every_file() -> Map<Text, List<u8>> {
   scenarios.main_host().edit_disk(disk => copy disk.files)
 }
 
+// Expects the command to print nothing but a message with `told` in it, and to change no file.
+pub fn check_is_refused(command: Str, input: Str, exit_code: u8, told: Str) {
+  before = every_file()
+  result = run_command(command, input: input)
+  expect result.exit_code == exit_code and result.stdout == "" and result.stderr.contains(told)
+
+  is_unchanged = every_file() == before  // Named, so that a failure doesn't print every byte.
+  expect is_unchanged
+}
+
 // The story.
 
 test "it tells who woke when, and why" with scenarios {
@@ -62,6 +72,21 @@ test "a comment begins its line or follows a blank, and anything goes in it" wit
   })
 }
 
+test "a byte-order mark, tabs and every kind of line ending are read" with scenarios {
+  with_tool(() => {
+    expect run_command("-", input: "\u{feff}\tc/\r\n\r\n\t  d\r# a comment\r\t\te\n")
+      == CommandResult {
+        stdout: """
+          0:00  line 1  c/  wakes with the thaw
+          0:05  line 3  d  wakes with the thaw
+          0:10  line 5  e  wakes with the thaw
+          0:17  all reach the sun
+
+          """,
+      }
+  })
+}
+
 test "rests delay a waking, and count in the way to the sun" with scenarios {
   with_tool(() => {
     expect run_command("-", input: "C..-/G\n         d\n                g,.\n") == CommandResult {
@@ -106,7 +131,39 @@ test "--sun moves the chord, and the story tells when it really falls" with scen
   })
 }
 
+test "the story follows a waking that's passed up the den, with the earliest --sun" with scenarios {
+  with_tool(() => {
+    expect run_command("- --sun 0:12", input: "     c\n     c\nc/\n") == CommandResult {
+      stdout: """
+        0:00  line 3  c/  wakes with the thaw
+        0:02  line 2  c  is woken early by line 3
+        0:05  line 1  c  is woken early by line 2
+        0:12  all reach the sun
+
+        """,
+    }
+  })
+}
+
 // The examples.
+
+test "with no den, the example is played" with scenarios {
+  set_time_limit(120s)
+  with_tool(() => {
+    expect run_command("") == CommandResult {
+      stdout: """
+        0:00  line 3  G//-\\\\\\  wakes with the thaw
+        0:05  line 4  e\\\\\\//  wakes with the thaw
+        0:10  line 5  d-///\\\\  is woken early by line 4
+        0:15  line 6  g\\\\-\\//  wakes with the thaw
+        0:20  line 7  E///-\\\\  is woken early by line 6
+        0:25  line 8  g/\\\\\\/  is woken early by line 7
+        1:11  all reach the sun
+
+        """,
+    }
+  })
+}
 
 test "the example begins with one snake, and has both kinds of waking" {
   voices = score.compose(den.parse(example)).voices
@@ -145,6 +202,10 @@ test "a den that can't be read is reported" with scenarios {
   })
 }
 
+test "a den with only comments and blank lines is refused" with scenarios {
+  with_tool(() => check_is_refused("-", "# only a comment\n\n", 1, "no snakes"))
+}
+
 test "a mistake in the den is pointed out, and nothing is written" with scenarios {
   with_tool(() => {
     expect run_command("-", input: "@/\n @/x\n") == CommandResult {
@@ -173,21 +234,13 @@ test "a mistake in a tune that leaps is pointed out" with scenarios {
     ("c/'\n", "line 1, column 3: an octave mark"),
     ("c''.a''/ C,,\n", "line 1, column 12: the tune falls below"),
   )
-  with_tool(() => {
-    result = run_command("-", input: text)
-    expect result.exit_code == 1 and result.stdout == "" and result.stderr.contains(told)
-  })
+  with_tool(() => check_is_refused("-", text, 1, told))
 }
 
 // A time or a length that's refused.
 
 fn check_sun_is_refused(time: Str, exit_code: u8, told: Str) {
-  with_tool(() => {
-    before = every_file()
-    result = run_command("- --sun {time}", input: "c/\n")
-    expect result.exit_code == exit_code and result.stdout == "" and result.stderr.contains(told)
-    expect every_file() == before
-  })
+  with_tool(() => check_is_refused("- --sun {time}", "c/\n", exit_code, told))
 }
 
 test "a --sun that isn't M:SS is a wrong option, and nothing is written" with scenarios {
@@ -220,6 +273,10 @@ test "a --sun that no WAV could reach is refused, however many digits it has" wi
   )
 }
 
+test "a huge --sun's minutes are told without their leading zeros" with scenarios {
+  check_sun_is_refused("0099999999999999999999:00", 1, "last 99999999999999999999 minutes")
+}
+
 test "a den that no time can fit is too long for a WAV, whatever its --sun" with scenarios {
   (holds, time, minutes) = each(
     (3802, "3:30", "405"),
@@ -240,12 +297,6 @@ test "a den that no time can fit is too long for a WAV, whatever its --sun" with
 
 test "the longest tune that fits is told its earliest time" with scenarios {
   text = "c{"-".repeat(3801)}\n"
-  with_tool(() => {
-    result = run_command("- --sun 3:30", input: text)
-    expect result.exit_code == 1
-      and result.stdout == ""
-      and result.stderr.contains("405:32 or later")
-  })
-
+  with_tool(() => check_is_refused("- --sun 3:30", text, 1, "405:32 or later"))
   expect score.compose(den.parse(text), 405 * 60 + 32, wav.longest_score_ticks) succeeds
 }

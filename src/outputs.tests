@@ -2,7 +2,7 @@
 import file_details
 import sim
 import server/scenarios { CommandResult, read_file, read_file_bytes, run_command, write_file }
-import ./main { every_file, with_tool }
+import ./main { check_is_refused, every_file, with_tool }
 import ./scribbles { Scribbles }
 
 type Output = wav | svg
@@ -12,19 +12,14 @@ type Output = wav | svg
 test "the den is never overwritten" with scenarios {
   option = each("--wav", "--svg")
   with_tool(() => {
-    result = run_command("pair.den {option} ./pair.den")
-    expect result.exit_code == 2 and result.stderr.contains("is the den itself")
-    expect read_file("pair.den") == "    c\nC\n"
+    write_file("my.den", "c/\n")
+    check_is_refused("my.den {option} ./my.den", "", 2, "is the den itself")
   })
 }
 
 test "a den that's named as an output by a slip, or is piped in, is kept" with scenarios {
   command = each("--svg pair.den", "- --svg pair.den")
-  with_tool(() => {
-    result = run_command(command, input: "    c\nC\n")
-    expect result.exit_code == 2 and result.stdout == ""
-    expect read_file("pair.den") == "    c\nC\n"
-  })
+  with_tool(() => check_is_refused(command, "    c\nC\n", 2, "\"pair.den\" holds a den"))
 }
 
 // The den may be a draft, with anything else in the lines around its snakes.
@@ -49,23 +44,22 @@ test "no file with a snake in it is overwritten, whichever den is played" (
 test "a den with leaps and rests is kept" with scenarios {
   with_tool(() => {
     write_file("old.den", "G | c-e | e=. c'\n")
-    result = run_command("- --svg old.den", input: "C/\n")
-    expect result.exit_code == 2 and result.stdout == ""
-    expect result.stderr.contains("\"old.den\" holds a den")
-    expect read_file("old.den") == "G | c-e | e=. c'\n"
+    check_is_refused("- --svg old.den", "C/\n", 2, "\"old.den\" holds a den")
   })
 }
 
 test "a den whose comment needs a space can't be played, but is still kept" with scenarios {
   with_tool(() => {
     write_file("old.den", "e/# my tune\n")
-    as_output = run_command("- --svg old.den", input: "C/\n")
-    expect as_output.exit_code == 2 and as_output.stdout == ""
-    expect as_output.stderr.contains("\"old.den\" holds a den")
+    check_is_refused("- --svg old.den", "C/\n", 2, "\"old.den\" holds a den")
+    check_is_refused("old.den", "", 1, "line 1, column 3")
+  })
+}
 
-    played = run_command("old.den")
-    expect played.exit_code == 1 and played.stdout == ""
-    expect played.stderr.contains("line 1, column 3")
+test "a line of prose that spells a snake makes an SVG a den" with scenarios {
+  with_tool(() => {
+    write_file("old.svg", "<svg>\na cage.\n</svg>\n")
+    check_is_refused("- --svg old.svg", "c/\n", 2, "holds a den")
   })
 }
 
@@ -85,11 +79,7 @@ test "a den that begins with two byte-order marks is kept" with scenarios {
 fn check_is_kept(contents: [u8], output: Output) {
   for (option, name) in [("", "snakes.{output.name}"), ("--{output.name} mine", "mine")] {
     write_file(name, contents)
-    before = every_file()
-    result = run_command("- {option}", input: "c/\n")
-    expect result.exit_code == 2 and result.stdout == "" and result.stderr.contains("\"{name}\"")
-    is_unchanged = every_file() == before
-    expect is_unchanged
+    check_is_refused("- {option}", "c/\n", 2, "\"{name}\"")
   }
 }
 
@@ -164,8 +154,7 @@ test "an empty file, a WAV or an SVG is replaced, by either output" with scenari
 
 test "the sound and the sampler go where they're told, but not to one file" with scenarios {
   with_tool(() => {
-    expect run_command("pair.den --wav a --svg ./a").exit_code == 2
-    expect read_file_bytes("a") is none
+    check_is_refused("- --wav both --svg ./both", "c/\n", 2, "a file each")
 
     expect run_command("pair.den --wav a --svg b").exit_code == 0
     expect read_file_bytes("a")?.starts_with("RIFF") == true
@@ -213,12 +202,8 @@ test "if either output can't be saved, it's named, and no file changes or appear
   (bad_option, other_option) = each(("--wav", "--svg"), ("--svg", "--wav"))
   with_tool(() => {
     lay_obstacles()
-    before = every_file()
     for other in ["old", "new"] {
-      result = run_command("- {bad_option} {bad} {other_option} {other}", input: "c")
-      expect result.exit_code == 2 and result.stdout == "" and result.stderr.contains("\"{bad}")
-      is_unchanged = every_file() == before
-      expect is_unchanged
+      check_is_refused("- {bad_option} {bad} {other_option} {other}", "c", 2, "\"{bad}")
     }
   })
 }
