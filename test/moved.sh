@@ -1,10 +1,11 @@
 #!/bin/sh
 # Changes what an output's name means while the built program is making the sound.
-set -eu
+. "$(dirname "$0")/helpers.sh"
 
 # Takes the output that should be refused, and the command that makes the change. The program is
 # held still for that, once there's some sound in its hidden draft.
-check_refused() {
+check_change_is_refused() {
+  mkdir -p out
   echo 'c/' > my.den
   "$PROGRAM" my.den --sun 6:00 --wav out/a.wav --svg out/a.svg > story 2> refusal &
   pid=$!
@@ -12,42 +13,36 @@ check_refused() {
   kill -STOP "$pid"
   sh -c "$2" || { kill -KILL "$pid"; exit 1; }
   kill -CONT "$pid"
-  code=0
-  wait "$pid" || code=$?
-  test "$code" = 2
+  check_exits_with_2 wait "$pid"
   test ! -s story
   grep -qF "$1" refusal
   test "$(ls -A out)" = "$(ls out)"
 }
 
-start_afresh() {
-  rm -rf out
-  mkdir out
-}
-
 for name in out/a.wav out/a.svg; do
   for change in 'mv my.den' 'ln my.den' 'ln -s ../my.den' 'cp my.den'; do
     start_afresh
-    check_refused "$name" "$change $name"
+    check_change_is_refused "$name" "$change $name"
     test "$(cat "$name")" = 'c/'
   done
 
   start_afresh
-  check_refused "$name" "echo 'Things to try' > $name"
+  check_change_is_refused "$name" "echo 'Things to try' > $name"
   test "$(cat "$name")" = 'Things to try'
 
   start_afresh
-  check_refused "$name" "mkfifo $name"
+  check_change_is_refused "$name" "mkfifo $name"
   test -p "$name"
 done
 
 # The two outputs become one file.
 start_afresh
-check_refused out/a.wav "echo '<svg/>' > out/a.svg && ln -s a.svg out/a.wav"
+check_change_is_refused out/a.wav "echo '<svg/>' > out/a.svg && ln -s a.svg out/a.wav"
 test -L out/a.wav
 
 # The den takes the place that the sound's name led to, and that name is turned elsewhere.
 start_afresh
+mkdir out
 ln -s first.wav out/a.wav
-check_refused out/a.wav 'mv my.den out/first.wav && ln -sf second.wav out/a.wav'
+check_change_is_refused out/a.wav 'mv my.den out/first.wav && ln -sf second.wav out/a.wav'
 test "$(cat out/first.wav)" = 'c/'

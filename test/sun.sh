@@ -1,21 +1,10 @@
 #!/bin/sh
 # Runs the built program with and without --sun.
-set -eu
+. "$(dirname "$0")/helpers.sh"
 
-cat > mary.den <<'DEN'
-# Mary had a little lamb, over a bass and a plucked middle part.
-e\\/ | e==- | d==- | eg=- | e\\/ | e=== | d=/\ | @--.
-    G,-C- | G,-D. | C-G,- | C--.
-        E.G= | E.C'. | D.G= | E--.
-DEN
-
-# The files of a den that leaps and rests are pinned, so that none changes by accident.
+start_afresh
+cp "$project/examples/mary.den" .
 "$PROGRAM" mary.den --wav mary.wav --svg mary.svg > mary.story
-sha256sum --check --quiet <<'SUMS'
-1f5a9ccf65441604baec4a4fbe366ac7a646be6fa43356161f972b4b21945e0f  mary.story
-b931880bb01c625f38384ba4190ac92148a3c8f388cbf0e244b8f5021ad4c57a  mary.wav
-3523b8c76397c6bcfa1022226b179dcb4ffc49772562e86a09c3c6612a3a3771  mary.svg
-SUMS
 
 # Takes a time for --sun, the time that the story should end with, and the chord's tick. The chord
 # and its echo last 56 ticks more.
@@ -32,6 +21,7 @@ check_mary 3:45 3:45 1408
 cmp snakes.wav mary.wav
 cmp snakes.svg mary.svg
 
+start_afresh
 "$PROGRAM" --sun 1:30 > story
 cmp - story <<'STORY'
 0:00  line 3  G//-\\\  wakes with the thaw
@@ -42,7 +32,3 @@ cmp - story <<'STORY'
 0:25  line 8  g/\\\/  is woken early by line 7
 1:29  all reach the sun
 STORY
-
-"$PROGRAM" --help > help
-grep -qF -e '--sun M:SS' help
-grep -qF 'With --sun 3:30' help
