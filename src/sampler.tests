@@ -2,26 +2,30 @@
 import ./clock { Seconds }
 import ./den
 import ./scribbles { Scribbles }
-import ./viewing { Picture }
+import ./viewing { Picture, Shape }
 
 const rock = "#4b5058"
 const ice = "#c4dbe8"
 
-// Returns the stitches of each path that's named `part`.
-fn read_paths(svg: Str, part: Str) -> List<List<Stitch>> {
-  svg.lines().filter(line => line.starts_with("<defs><path id=\"{part}-")).map(line => {
-    path_data = line.split('"').get(3) else panic("a path with no data")
-    viewing.read_path(path_data)
-  })
+// A den's score and layout, with its sampler as a viewer would paint it.
+data Sewn { canon: Score, plan: Layout, picture: Picture }
+
+fn sewn(text: Str, sun: Seconds? = none) -> Sewn {
+  canon = score.compose(den.parse(text), sun)
+  Sewn { canon, plan: Layout.new(canon), picture: viewing.view(embroider(canon)) }
 }
 
-fn check_backs(text: Str, sunrise: Seconds? = none) {
-  canon = score.compose(den.parse(text), sunrise)
-  Layout { tick_width, step, .. } = Layout.new(canon)
-  paths = read_paths(embroider(canon), "notes")
-  expect paths.size == 2 * canon.voices.size
-  for i, voice in canon.voices {
-    stitches = (paths[2 * i] + paths[2 * i + 1]).sorted_by(stitch => stitch[0].x)
+// Returns each snake's back stitches, from left to right. A back has a layer for each yellow.
+fn Sewn.backs(self) -> List<List<Shape>> {
+  layers = @picture.layers_of("notes")
+  expect layers.size == 2 * @canon.voices.size
+  layers.chunks(2).map(pair => (pair[0] + pair[1]).sorted_by(stitch => stitch.points[0].x))
+}
+
+fn check_backs_are_placed(piece: Sewn) {
+  Layout { tick_width, step, .. } = piece.plan
+  for i, back in piece.backs() {
+    (voice, stitches) = (piece.canon.voices[i], back.map(stitch => copy stitch.points))
     expect stitches.size == voice.notes.size
     for at, note in voice.notes {
       stitch = stitches[at]
@@ -46,18 +50,16 @@ fn check_backs(text: Str, sunrise: Seconds? = none) {
 
 test "each note has one stitch, placed by its time and pitch" (lines: Scribbles) {
   set_time_limit(120s)
-  check_backs(scribbles.typed(lines))
+  check_backs_are_placed(sewn(scribbles.typed(lines)))
 }
 
-test "so it is for a lone head, a crowd, and tunes that reach the ends of the organ" {
-  check_backs(each("@", "@/\n".repeat(40), "@{"/".repeat(15)}\n@{`\`.repeat(10)}"))
+test "each note has its stitch for a lone head, in a crowd, and at the ends of the organ" {
+  check_backs_are_placed(sewn(each("@", "@/\n".repeat(40), "@{"/".repeat(15)}\n@{`\`.repeat(10)}")))
 }
 
 // Looks at the place of each note, and expects to see a stitch of its own there, on its own snake.
-fn check_backs_are_seen(text: Str, sunrise: Seconds? = none) {
-  canon = score.compose(den.parse(text), sunrise)
-  plan = Layout.new(canon)
-  picture = viewing.view(embroider(canon))
+fn check_backs_are_seen(piece: Sewn) {
+  Sewn { canon, plan, picture } = piece
   var seen = Set<Int>()
   for i, voice in canon.voices {
     for note in voice.notes {
@@ -79,54 +81,51 @@ fn check_backs_are_seen(text: Str, sunrise: Seconds? = none) {
   }
 
   expect seen.size == canon.voices.sum(voice => voice.notes.size)
-  expect seen.size == picture.shapes.count(shape => shape.part == "notes")
+  expect seen.size == picture.shapes_of("notes").size
 }
 
 test "each note's stitch is seen" (lines: Scribbles) {
   set_time_limit(120s)
-  check_backs_are_seen(scribbles.typed(lines))
+  check_backs_are_seen(sewn(scribbles.typed(lines)))
 }
 
 test "the stitches of a quick repeated note don't hide one another" {
-  check_backs_are_seen(each("c\n d-------", "         C\nD/\\"))
+  check_backs_are_seen(sewn(each("c\n d-------", "         C\nD/\\")))
 }
 
 test "a quick snake under a slow one doesn't lose its stitches" {
-  check_backs_are_seen(each(" c-\nd-------", "d-------\n c-", " c/\nd-------"))
+  check_backs_are_seen(sewn(each(" c-\nd-------", "d-------\n c-", " c/\nd-------")))
 }
 
 test "stitches are placed and seen in a crowd, and along long tunes" {
   set_time_limit(120s)
-  text = scribbles.typed(
-    each(
-      scribbles.draw(1, snakes: 40, most_marks: 4, deepest: 8),
-      scribbles.draw(2, snakes: 5, most_marks: 60, deepest: 60),
-      scribbles.draw(4, snakes: 30, most_marks: 4, deepest: 8, style: :free),
-      scribbles.draw(5, snakes: 3, most_marks: 60, deepest: 60, style: :free),
-    )
+  lines = each(
+    scribbles.draw(1, snakes: 40, most_marks: 4, deepest: 8),
+    scribbles.draw(2, snakes: 5, most_marks: 60, deepest: 60),
+    scribbles.draw(4, snakes: 30, most_marks: 4, deepest: 8, style: :free),
+    scribbles.draw(5, snakes: 3, most_marks: 60, deepest: 60, style: :free),
   )
-  check_backs(text)
-  check_backs_are_seen(text)
-  check_rests_are_bare(text)
-  check_backs_stay_apart(text)
+  piece = sewn(scribbles.typed(lines))
+  check_backs_are_placed(piece)
+  check_backs_are_seen(piece)
+  check_rests_are_bare(piece)
+  check_backs_stay_apart(piece.canon)
 }
 
 test "each repeated note's stitch is seen, even when basking, and next to the widest leap" {
-  text = each("c=======", "E==-=.=", "C,=c'''==C,", "c'''C,\nc'''.C,.")
-  check_backs(text)
-  check_backs_are_seen(text)
+  piece = sewn(each("c=======", "E==-=.=", "C,=c'''==C,", "c'''C,\nc'''.C,."))
+  check_backs_are_placed(piece)
+  check_backs_are_seen(piece)
 }
 
 // No thread reaches into a rest, even with its round end. So a rest leaves at least a tick of bare
 // back, and no needle hole on any snake is half as long.
-fn check_rests_are_bare(text: Str, sunrise: Seconds? = none) {
-  canon = score.compose(den.parse(text), sunrise)
+fn check_rests_are_bare(piece: Sewn) {
+  Sewn { canon, plan, .. } = piece
   if canon.voices.all(voice => not voice.snake.spelling.has('.')) { return }
 
-  plan = Layout.new(canon)
-  var unread = viewing.view(embroider(canon)).shapes.filter(shape => shape.part == "notes")
-  for voice in reverse canon.voices {
-    stitches = unread.split_off(unread.size - voice.notes.size).sorted_by(each => each.points[0].x)
+  for snake, stitches in piece.backs() {
+    voice = canon.voices[snake]
     for i in 1..voice.notes.size {
       (ends, begins) =
         (stitches[i - 1].points.last() else panic("no thread"), stitches[i].points[0])
@@ -143,22 +142,23 @@ fn check_rests_are_bare(text: Str, sunrise: Seconds? = none) {
 
 test "a rest is bare, and can be told from a needle hole" (lines: Scribbles) {
   set_time_limit(120s)
-  check_rests_are_bare(scribbles.typed(lines))
+  text = scribbles.typed(lines)
+  if text.has('.') { check_rests_are_bare(sewn(text)) }  // Sewing is slow, so skip the others.
 }
 
-test "so it is between quick notes on one pitch, beside a long note, and on a narrow cloth" {
-  check_rests_are_bare(each("c.", "c.=.==.=", "c------.\nd/", "c--.--a--", "C,.c'''=.C,c'''-"))
+test "a rest is bare between quick notes on one pitch, beside a long note, and on a narrow cloth" {
+  check_rests_are_bare(
+    sewn(each("c.", "c.=.==.=", "c------.\nd/", "c--.--a--", "C,.c'''=.C,c'''-"))
+  )
 }
 
 // Follows each spine from its tail to its head, on that snake's own felt.
-fn check_bodies_are_whole(text: Str) {
-  canon = score.compose(den.parse(text))
-  plan = Layout.new(canon)
-  shapes = viewing.view(embroider(canon)).shapes
+fn check_bodies_are_whole(piece: Sewn) {
+  Sewn { canon, plan, picture } = piece
   skins = body.Morph.all.map(morph => morph.skin)
 
   // Each snake has one piece of felt for its body, and then one for its head.
-  felts = shapes.filter(shape => shape.part == "patch" and skins.has(shape.colour))
+  felts = picture.shapes_of("patch").filter(felt => skins.has(felt.colour))
   expect felts.size == 2 * canon.voices.size
   for i, voice in canon.voices {
     snake = Body.new(plan, i, voice.notes)
@@ -170,23 +170,23 @@ fn check_bodies_are_whole(text: Str) {
 
 test "a body is whole through a rest, and across the widest leap" {
   set_time_limit(120s)
-  check_bodies_are_whole(each("c...............", "C,c'''", "c'''C,.c'''--C,\n C,.c'''"))
+  check_bodies_are_whole(sewn(each("c...............", "C,c'''", "c'''C,.c'''--C,\n C,.c'''")))
 }
 
 test "snakes that are slimmed on the tallest cloth keep their stitches, rests and faces" {
   set_time_limit(120s)
-  text = "C,c'''=.\n".repeat(45)
-  expect Layout.new(score.compose(den.parse(text))).step < 6.0
-  check_backs(text)
-  check_backs_are_seen(text)
-  check_rests_are_bare(text)
-  check_backs_stay_apart(text)
-  check_sun(text)
-  check_faces_are_seen(text)
+  piece = sewn("C,c'''=.\n".repeat(45))
+  expect piece.plan.step < 6.0
+  check_backs_are_placed(piece)
+  check_backs_are_seen(piece)
+  check_rests_are_bare(piece)
+  check_backs_stay_apart(piece.canon)
+  check_snakes_end_in_sun(piece)
+  check_faces_are_seen(piece)
 }
 
-fn check_backs_stay_apart(text: Str, sunrise: Seconds? = none) {
-  canon = score.compose(den.parse(text), sunrise)
+// This follows the spines, so it needs no picture.
+fn check_backs_stay_apart(canon: Score) {
   plan = Layout.new(canon)
   lanes = List.filled_by(canon.voices.size, i => i).sorted_by(i => canon.voices[i].snake.depth)
   bodies = lanes.map(i => Body.new(plan, i, canon.voices[i].notes))
@@ -201,10 +201,12 @@ fn check_backs_stay_apart(text: Str, sunrise: Seconds? = none) {
   }
 }
 
-test "backs never cross" (lines: Scribbles) { check_backs_stay_apart(scribbles.typed(lines)) }
+test "backs never cross" (lines: Scribbles) {
+  check_backs_stay_apart(score.compose(den.parse(scribbles.typed(lines))))
+}
 
 test "a quick snake doesn't cross a slow one that's resting" {
-  check_backs_stay_apart("C,{".".repeat(30)}\n c'''")
+  check_backs_stay_apart(score.compose(den.parse("C,{".".repeat(30)}\n c'''")))
 }
 
 // Returns the name of each part that's painted at this point, from the back to the front.
@@ -212,28 +214,25 @@ fn parts_at(picture: Picture, at: Point) -> List<Text> {
   picture.stack_at(at).map(i => picture.shapes[i].part)
 }
 
-fn check_sun(text: Str, sunrise: Seconds? = none) {
-  canon = score.compose(den.parse(text), sunrise)
-  picture = viewing.view(embroider(canon))
+fn check_snakes_end_in_sun(piece: Sewn) {
+  Sewn { canon, plan, picture } = piece
   first_gold = picture.shapes.find_where(shape => shape.part == "sun") else panic("no sun")
   last_gold = picture.shapes.find_last_where(shape => shape.part == "sun") else panic("no sun")
 
   // The gold is sewn on a disc of felt, and much of it shows.
   disc = picture.shapes[first_gold - 1]
-  gold = picture.shapes
-    .filter(shape => shape.part == "sun")
-    .map(shape => shape.points[0].mix(shape.points[1], 0.5))
+  gold = picture.shapes_of("sun").map(shape => shape.points[0].mix(shape.points[1], 0.5))
   expect gold.all(at => disc.covers(at))
   expect gold.count(at => parts_at(picture, at).last() == "sun") > gold.size / 4
 
   // Each back ends in the sun, with the stitch for the chord.
-  chord_x = Layout.new(canon).x(canon.close)
-  chords = picture.shapes.filter(shape => shape.part == "notes" and shape.points[0].x >= chord_x)
+  chord_x = plan.x(canon.close)
+  chords = picture.shapes_of("notes").filter(stitch => stitch.points[0].x >= chord_x)
   expect chords.size == canon.voices.size
   expect chords.all(chord => disc.covers(chord.points[chord.points.size - 1]))
 
   // So does each head, which has two eyes of two threads each, and lies over the gold.
-  eyes = picture.shapes.filter(shape => shape.part == "eye").map(eye => eye.points[0])
+  eyes = picture.shapes_of("eye").map(eye => eye.points[0])
   expect eyes.size == 4 * canon.voices.size
   for at in eyes {
     expect disc.covers(at)
@@ -246,25 +245,23 @@ fn check_sun(text: Str, sunrise: Seconds? = none) {
 
 test "snakes that wake just before the chord get clear of the cliff" {
   set_time_limit(120s)
-  check_sun("c\n" + "{" ".repeat(20)}d\n".repeat(each(15, 40, 120)))
+  check_snakes_end_in_sun(sewn("c\n" + "{" ".repeat(20)}d\n".repeat(each(15, 40, 120))))
 }
 
 test "every snake ends in the sun" (lines: Scribbles) {
   set_time_limit(120s)
-  check_sun(scribbles.typed(lines))
+  check_snakes_end_in_sun(sewn(scribbles.typed(lines)))
 }
 
-test "so it does in a crowd, after a long wait, and from the ends of the organ" {
-  check_sun(
-    each("@/\n".repeat(40), "c\n{" ".repeat(100)}d", "@{`\`.repeat(10)}\n@{"/".repeat(15)}")
+test "snakes end in the sun in a crowd, after a long wait, and from the ends of the organ" {
+  check_snakes_end_in_sun(
+    sewn(each("@/\n".repeat(40), "c\n{" ".repeat(100)}d", "@{`\`.repeat(10)}\n@{"/".repeat(15)}"))
   )
 }
 
 test "every snake begins in a hollow of the cliff" (lines: Scribbles) {
   set_time_limit(120s)
-  canon = score.compose(den.parse(scribbles.typed(lines)))
-  plan = Layout.new(canon)
-  picture = viewing.view(embroider(canon))
+  Sewn { canon, plan, picture } = sewn(scribbles.typed(lines))
   for i, voice in canon.voices {
     start = point(plan.x(voice.waking.tick), plan.place(i, voice.notes[0]).y)
     under = picture.stack_at(start).map(shape => picture.shapes[shape].colour)
@@ -273,21 +270,21 @@ test "every snake begins in a hollow of the cliff" (lines: Scribbles) {
 }
 
 test "a red thread leads from the note that wakes a neighbour" {
-  canon = score.compose(den.parse("c//\n      e\n g"))
-  [call] = read_paths(embroider(canon), "call") else panic("expected one thread")
-  struck = Layout.new(canon).place(0, canon.voices[0].notes[2])
-  expect (call[0][0] - struck).length() < 0.1
+  Sewn { canon, plan, picture } = sewn("c//\n      e\n g")
+  [call] = picture.layers_of("call") else panic("expected one thread")
+  struck = plan.place(0, canon.voices[0].notes[2])
+  expect (call[0].points[0] - struck).length() < 0.1
 
   // It stops within one gap of the running stitch from the sleeper's coil.
-  coil = Body.new(Layout.new(canon), 1, canon.voices[1].notes).coil_centre()
-  expect (call[call.size - 1][1] - coil).length() < 14.0
+  coil = Body.new(plan, 1, canon.voices[1].notes).coil_centre()
+  expect (call[call.size - 1].points[1] - coil).length() < 14.0
 }
 
-fn check_scenery(text: Str) {
-  picture = viewing.view(embroider(score.compose(den.parse(text))))
+fn check_scenery(piece: Sewn) {
+  picture = piece.picture
   (width, height) = (picture.size.x, picture.size.y)
   for part in ["petals", "grass", "knots", "sun", "ray", "letters", "tongue", "satin"] {
-    points = picture.shapes.filter(shape => shape.part == part).flat_map(shape => copy shape.points)
+    points = picture.shapes_of(part).flat_map(shape => copy shape.points)
     expect points.size > 0
     expect points.all(at => 80.0 < at.x < width - 80.0 and 80.0 < at.y < height - 80.0)
 
@@ -297,22 +294,24 @@ fn check_scenery(text: Str) {
     if part == "letters" { expect lowest > height - 200.0 }
   }
 
-  border = picture.shapes.filter(shape => shape.part == "border").map(shape => shape.points[0])
+  border = picture.shapes_of("border").map(shape => shape.points[0])
   expect border.all(at => min(min(at.x, width - at.x), min(at.y, height - at.y)) < 80.0)
   expect border.any(at => at.x > width - 80.0 and at.y > height - 80.0)
 }
 
 test "the scenery stays inside the border" {
-  check_scenery(each("@", "@/\n".repeat(40), "{" ".repeat(30)}d\nc"))
+  check_scenery(sewn(each("@", "@/\n".repeat(40), "{" ".repeat(30)}d\nc")))
 }
 
-test "so it does with heads at the ends of the organ, and on the tallest cloth" {
+test "the scenery fits with heads at the ends of the organ, and on the tallest cloth" {
   set_time_limit(120s)
-  check_scenery(each("g''C,", "C,c'''", "g''\n c'''C,", "C,c'''\n".repeat(5), "c\n".repeat(120)))
+  check_scenery(
+    sewn(each("g''C,", "C,c'''", "g''\n c'''C,", "C,c'''\n".repeat(5), "c\n".repeat(120)))
+  )
 }
 
-fn check_faces_are_seen(text: Str, sunrise: Seconds? = none) {
-  picture = viewing.view(embroider(score.compose(den.parse(text), sunrise)))
+fn check_faces_are_seen(piece: Sewn) {
+  picture = piece.picture
   for i, shape in picture.shapes {
     if shape.part == "eye" and shape.colour == "#14100c" {
       expect picture.seen_at(shape.points[0]) == i
@@ -320,16 +319,20 @@ fn check_faces_are_seen(text: Str, sunrise: Seconds? = none) {
   }
 }
 
-test "a head doesn't hide the face of the snake above it" { check_faces_are_seen("c\n c\n  c") }
+test "a head doesn't hide the face of the snake above it" {
+  check_faces_are_seen(sewn("c\n c\n  c"))
+}
 
 test "both eyes of every snake are seen" (lines: Scribbles) {
   set_time_limit(120s)
-  check_faces_are_seen(scribbles.typed(lines))
+  check_faces_are_seen(sewn(scribbles.typed(lines)))
 }
 
-test "so they are in a crowd" {
+test "both eyes of every snake are seen in a crowd" {
   set_time_limit(120s)
-  check_faces_are_seen(scribbles.typed(scribbles.draw(3, snakes: 40, most_marks: 1, deepest: 8)))
+  check_faces_are_seen(
+    sewn(scribbles.typed(scribbles.draw(3, snakes: 40, most_marks: 1, deepest: 8)))
+  )
 }
 
 test "the stitches, the faces and the sun follow a chord that's as early as can be, or late" {
@@ -340,13 +343,13 @@ test "the stitches, the faces and the sun follow a chord that's as early as can 
     "c-------\n d/.",
     scribbles.typed(scribbles.draw(6, snakes: 6, most_marks: 12, deepest: 8, style: :free)),
   )
-  sunrise = scribbles.earliest_sun(text) + each(0, 60)
-  check_backs(text, sunrise)
-  check_backs_are_seen(text, sunrise)
-  check_rests_are_bare(text, sunrise)
-  check_backs_stay_apart(text, sunrise)
-  check_sun(text, sunrise)
-  check_faces_are_seen(text, sunrise)
+  piece = sewn(text, sun: scribbles.earliest_sun(text) + each(0, 60))
+  check_backs_are_placed(piece)
+  check_backs_are_seen(piece)
+  check_rests_are_bare(piece)
+  check_backs_stay_apart(piece.canon)
+  check_snakes_end_in_sun(piece)
+  check_faces_are_seen(piece)
 }
 
 const mary: Str = embed "../examples/mary.den"

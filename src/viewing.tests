@@ -2,8 +2,9 @@
 // panics at any element or attribute that it doesn't know, since that might hide or move a stitch.
 import ./cloth { Point, point }
 
-// One opaque thread, or a patch of felt, whose `part` is "patch".
-pub data Shape { part: Text, colour: Text, width: F64, points: List<Point> }
+// One opaque thread, or a patch of felt, whose `part` is "patch". Threads that are painted by one
+// element have the same `layer`.
+pub data Shape { part: Text, layer: Int, colour: Text, width: F64, points: List<Point> }
 
 pub type Picture {
   pub readonly size: Point,
@@ -15,7 +16,7 @@ fn column(x: F64) -> Int { (x / 16.0).floor().to_int() else panic("a place is fi
 
 fn number(text: Str?) -> F64 { text?.to_float() else panic("not a number") }
 
-pub fn read_path(text: Str) -> List<List<Point>> {
+fn read_path(text: Str) -> List<List<Point>> {
   text.trim_prefix("M").trim_suffix("Z").split('M').map(stitch => stitch.split(' ').map(pair => {
     (x, y) = pair.cut(',')
     point(number(x), number(y))
@@ -65,14 +66,24 @@ pub fn view(svg: Str) -> Picture {
 }
 
 fn Picture.paint(edit self, part: Str, colour: Str, width: F64, path: Str) {
+  layer = @shapes.size
   for points in read_path(path) {
     reached = points.map(at => at.x).sorted_by(x => x)
     for strip in column(reached[0] - width)..=column(reached[reached.size - 1] + width) {
       @columns.get_or_insert(strip, []).push(@shapes.size)
     }
 
-    @shapes.push(Shape { part, colour, width, points })
+    @shapes.push(Shape { part, layer, colour, width, points })
   }
+}
+
+pub fn Picture.shapes_of(self, part: Str) -> List<Shape> {
+  @shapes.filter(shape => shape.part == part)
+}
+
+// Returns the same shapes, in a list for each layer.
+pub fn Picture.layers_of(self, part: Str) -> List<List<Shape>> {
+  @shapes_of(part).group_by(shape => shape.layer).values()
 }
 
 fn Picture.near(self, at: Point) -> List<Int> {
