@@ -9,7 +9,7 @@ test "a reading is minutes, a colon and two digits of seconds" {
   expect seconds_in(text) == seconds
 }
 
-test "nothing else is one" {
+test "text in any other form isn't a reading" {
   for text in ["", ":", "90", ":30", "1:", "1:5", "1:60", "1:005", "1:00:00", "1.30", "1:3o"] {
     expect not is_reading(text)
   }

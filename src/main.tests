@@ -25,7 +25,7 @@ pub fn check_is_refused(command: Str, input: Str, exit_code: u8, told: Str) {
 
 // The story.
 
-test "it tells who woke when, and why" with scenarios {
+test "the story tells who woke when, and why" with scenarios {
   with_tool(() => {
     expect run_command("pair.den") == CommandResult {
       stdout: """

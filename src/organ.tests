@@ -1,17 +1,11 @@
 import vectors { Vec2 }
 import ./cave { Cave }
 import ./den
+import ./listening { arrow_of, tapered }
 
-// Measures how much of one frequency is in the sound.
-fn strength_of(frames: [Frame], hertz: F64) -> F64 {
-  var real = 0.0, imaginary = 0.0
-  for at, frame in frames {
-    angle = tau * hertz * F64(at) / F64(frames_per_second)
-    real += (frame.left + frame.right) * angle.cos()
-    imaginary += (frame.left + frame.right) * angle.sin()
-  }
-
-  real.hypot(imaginary) / F64(frames.size)
+// How much of one pitch is in the sound, in mono.
+fn strength_of(frames: [Frame], pitch: Pitch) -> F64 {
+  arrow_of(frames.map(frame => frame.left + frame.right), scale.hertz(pitch)).length()
 }
 
 fn middle(note: Note) -> Int { (note.start + note.end) / 2 }
@@ -21,7 +15,7 @@ test "the strongest pitch in a lone snake's note is the one in the score" {
   canon = score.compose(den.parse("g/"))
   for note in canon.voices[0].notes {
     frames = organ.play(canon, middle(note))
-    strengths = List.filled_by(46, pitch => strength_of(frames, scale.hertz(pitch)))
+    strengths = List.filled_by(46, pitch => strength_of(frames, pitch))
     expect strengths.find_max_by(strength => strength) == note.pitch
   }
 }
@@ -31,22 +25,9 @@ test "every note of a canon is heard, even in unison" {
   canon = score.compose(den.parse("c/\n c/\n  E-\\"))
   for voice in canon.voices {
     for note in voice.notes {
-      expect strength_of(organ.play(canon, middle(note)), scale.hertz(note.pitch)) > 0.1
+      expect strength_of(organ.play(canon, middle(note)), note.pitch) > 0.1
     }
   }
-}
-
-// One frequency of a sound, as an arrow with its strength and its phase. Two sounds add to each
-// other there, however loud either is, if their arrows are less than a right angle apart.
-fn arrow_of(sound: [F64], hertz: F64) -> Vec2<F64> {
-  var arrow = Vec2 { x: 0.0, y: 0.0 }
-  for at, sample in sound {
-    angle = tau * hertz * F64(at) / F64(frames_per_second)
-    taper = (pi * F64(at) / F64(sound.size)).sin().powi(2)
-    arrow += Vec2 { x: angle.cos(), y: angle.sin() }.scale(sample * taper / F64(sound.size))
-  }
-
-  arrow
 }
 
 // Snakes at different stages can be up to nine octaves apart. The echo can turn two arrows by
@@ -55,7 +36,10 @@ test "no pipe works against one that's octaves above it, early in a piece or hou
   set_time_limit(120s)
   organ = Organ.new()
   start = each(0, 6 * 3600 * frames_per_second)
-  sounds = organ.pipes.map(pipe => List.filled_by(frames_per_second, at => pipe.sample(start + at)))
+  sounds = organ.pipes.map(pipe => {
+    tapered(List.filled_by(frames_per_second, at => pipe.sample(start + at)))
+  })
+
   for high, sound in sounds {
     own = arrow_of(sound, scale.hertz(high))
     for low in high % 5..high by 5 {
@@ -76,11 +60,11 @@ fn echoed_arrows(hertz: F64, side: F64) -> List<Vec2<F64>> {
 
   settled = frames.last_items(frames_per_second / 2)
   [settled.map(frame => frame.left), settled.map(frame => frame.right)].map(
-    ear => arrow_of(ear, hertz)
+    ear => arrow_of(tapered(ear), hertz)
   )
 }
 
-test "nor does the echo set the first and last snakes of a crowd against each other" {
+test "the echo doesn't set the first and last snakes of a crowd against each other" {
   set_time_limit(120s)
   for pitch in steps_per_octave..=scale.highest_pitch {
     first = echoed_arrows(scale.hertz(pitch), side: 0.1 * pi)
@@ -112,7 +96,7 @@ fn check_is_played(snake: Size, crowd: Size) {
       difference[at].right -= frame.right
     }
 
-    expect strength_of(difference, scale.hertz(note.pitch)) > 0.1
+    expect strength_of(difference, note.pitch) > 0.1
   }
 }
 

@@ -88,7 +88,10 @@ test "every snake basks for four whole rounds before the chord" (lines: Scribble
   check_basking(lines)
 }
 
-test "both hold for a dozen long tunes" (seed: u64, style: scribbles.Style) {
+test "a dozen long tunes match the acted spring, and all bask for four whole rounds" (
+  seed: u64,
+  style: scribbles.Style,
+) {
   lines = scribbles.draw(seed, snakes: 12, most_marks: 60, deepest: 60, style)
   check_against_model(lines)
   check_basking(lines)
