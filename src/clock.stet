@@ -14,12 +14,14 @@ fn is_reading(text: Str) -> Bool {
     and seconds.bytes is ['0'..='5', '0'..='9']
 }
 
-// A reading may have any number of digits. This one is thousands of years or more.
-pub data Uncountable { minutes: Text }
+// A piece would last this many whole minutes, which is too long. They're digits and not a number,
+// since a reading may have more than a number can hold.
+pub data TooLong { minutes: Text }
 
+// A reading of thousands of years or more is too long for any piece, so it isn't counted.
 pub fn seconds_in(reading: Reading) -> Seconds {
   (minutes, some(seconds)) = reading.cut(':') else panic("a reading has a colon")
   counted = minutes.parse_digits_max(10, u32.max_value())
-    else fail Uncountable { minutes: minutes[minutes.skip(0, "0")..] }
+    else fail TooLong { minutes: minutes[minutes.skip(0, "0")..] }
   60 * counted + (seconds.parse_digits(10) else panic("a reading has two digits of seconds"))
 }

@@ -23,6 +23,5 @@ test "a time that's shown can be typed back" (time: u32) { expect seconds_in(sho
 
 test "more minutes than can be counted are told as they are" {
   minutes = each("4294967296", "9223372036854775807", "100000000000000000000000")
-  expect seconds_in("00{minutes}:00") fails Uncountable { .. }
-  _ = seconds_in("00{minutes}:00") catch e { expect e.minutes == minutes }
+  expect seconds_in("00{minutes}:00") fails TooLong { minutes: "{minutes}" }
 }

@@ -88,13 +88,6 @@ fn run() {
   if is_printed { io.print_error(story.tell(canon)) } else { Console.print(story.tell(canon)) }
 }
 
-fn report_too_long(minutes: Str) -> u8 {
-  io.report(
-    1,
-    "snakes: this spring would last {minutes} minutes, which is more than a WAV can hold",
-  )
-}
-
 fn main() -> u8 {
   run() catch failure {
     return match failure {
@@ -105,8 +98,10 @@ fn main() -> u8 {
         1,
         "snakes: --sun has to be {clock.show(e.earliest)} or later, for every snake to be fully warm",
       )
-      score.TooLong(e) => report_too_long("{e.minutes()}")
-      clock.Uncountable(e) => report_too_long(e.minutes)
+      clock.TooLong(e) => io.report(
+        1,
+        "snakes: this spring would last {e.minutes} minutes, which is more than a WAV can hold",
+      )
     }
   }
 

@@ -1,7 +1,7 @@
 // The whole canon. The sound and the sampler are both made from this one list of notes.
 part proofs/score
 
-import ./clock { Seconds }
+import ./clock { Seconds, TooLong }
 import ./den { Den, Snake }
 import ./scale { Letter }
 import ./waking { Waking, is_its_note }
@@ -60,10 +60,6 @@ spec fn heeds(sleeper: Voice, singer: Voice) -> Bool {
 // The snakes take these in turn, so that any three make a whole chord.
 const chord: [Letter] = [:c, :g, :e]
 
-pub data TooLong { ticks: Int }
-
-pub fn TooLong.minutes(self) -> Int { @ticks * warming.tick_ms / 60_000 }
-
 // Some snake wouldn't be fully warm at the chord, unless the sun's time were `earliest` or later.
 pub data TooEarly { earliest: Seconds }
 
@@ -114,7 +110,10 @@ fn closing_tick(snakes: Den, wakings: [Waking], sun: Seconds?, max_ticks: Int) -
 
   // Length comes first, since a later time is no use to a den whose shortest spring won't fit.
   ticks = max(close, ready) + chord_ticks
-  if ticks > max_ticks { fail TooLong { ticks } }
+  if ticks > max_ticks {
+    fail TooLong { minutes: "{ticks * warming.tick_ms / 60_000}" }
+  }
+
   if close < ready { fail TooEarly { earliest: first_time_for(ready) } }
   close
 }

@@ -134,11 +134,26 @@ test "the chord may fall just as the last snake becomes warm, but not in its las
   expect compose(snakes, sun: 101) fails TooEarly { earliest: 102 }
 }
 
+// Expects a spring of just this many ticks, which is refused under `max_ticks` with its minutes.
+fn check_is_too_long(snakes: Den, sun: Seconds?, max_ticks: Int, ticks: Int) {
+  for limit in [max_ticks, ticks - 1] {
+    expect compose(snakes, sun, limit) fails TooLong { minutes: "{ticks * 160 / 60_000}" }
+  }
+
+  _ = compose(snakes, sun, max_ticks: ticks) catch e { expect e is TooEarly(_) }
+}
+
 test "the limit on length goes by the sun's time, and not by the den's usual length" {
   snakes = den.parse("c-------")
-  expect compose(snakes, max_ticks: 368) fails TooLong { ticks: 384 }
+  check_is_too_long(snakes, sun: none, max_ticks: 368, ticks: 384)
   expect compose(snakes, sun: 55, max_ticks: 368).end() == 368
-  expect compose(snakes, sun: 56, max_ticks: 368) fails TooLong { ticks: 384 }
+  check_is_too_long(snakes, sun: 56, max_ticks: 368, ticks: 384)
+}
+
+// The chord lasts 5.12 seconds, so these springs end at 0:58.88, 1:01.44, 15:57.44 and 16:00.
+test "the minutes that are told count the chord, and are rounded down" {
+  (sun, minutes) = each((54, "0"), (56, "1"), (952, "15"), (955, "16"))
+  expect compose(den.parse("c"), sun, max_ticks: 0) fails TooLong { minutes }
 }
 
 // The notes that begin before `tick`, as far as they've sounded by then.
@@ -203,7 +218,7 @@ test "under any limit, a refusal tells a time that's accepted, or the least leng
   max_ticks = shortest + spare
   ticks = compose(snakes, max(Int(sun), earliest)).end()
   if ticks > max_ticks {
-    expect compose(snakes, sun, max_ticks) fails TooLong { ticks }
+    check_is_too_long(snakes, sun, max_ticks, ticks)
   } else if sun < earliest {
     expect compose(snakes, sun, max_ticks) fails TooEarly { earliest }
     expect compose(snakes, earliest, max_ticks) succeeds
