@@ -65,9 +65,18 @@ pub data TooEarly { earliest: Seconds }
 
 const slow_beat_ms = slow_beat * warming.tick_ms
 
-// Returns its tick. A time just halfway between two slow beats takes the later.
+// Whether `tick` is the slow beat that's nearest to `time`, or the later of two as near. It has its
+// own numbers, so that a slip in the code's constants can't change the claims too.
+spec fn is_nearest_slow_beat(tick: Int, time: Seconds) -> Bool {
+  ticks_per_slow_beat = 16
+  ms_per_tick = 160
+  half_a_slow_beat_ms = 1280
+  late_ms = ms_per_tick * tick - 1000 * time
+  tick % ticks_per_slow_beat == 0 and -half_a_slow_beat_ms < late_ms <= half_a_slow_beat_ms
+}
+
 fn nearest_slow_beat(time: Seconds) -> Int {
-  claim result % 16 == 0 and -1280 < 160 * result - 1000 * time <= 1280
+  claim is_nearest_slow_beat(result, time)
 
   (1000 * time + slow_beat_ms / 2) / slow_beat_ms * slow_beat
 }
@@ -118,6 +127,18 @@ fn closing_tick(snakes: Den, wakings: [Waking], sun: Seconds?, max_ticks: Int) -
   close
 }
 
+spec fn are_all_warm_by(snakes: Den, tick: Int) -> Bool {
+  every i in 0..snakes.size {
+    waking.wake(snakes)[i].tick + warming.way_to_sun(snakes[i].tune, basks: 0) <= tick
+  }
+}
+
+// Whether the chord for this time would end within the limit, and find every snake fully warm.
+spec fn is_fit_for_sun(time: Seconds, snakes: Den, max_ticks: Int) -> Bool {
+  close = nearest_slow_beat(time)
+  close + chord_ticks <= max_ticks and are_all_warm_by(snakes, close)
+}
+
 // `sun` is when the closing chord should fall, if the composer has said.
 pub fn compose(snakes: Den, sun: Seconds? = none, max_ticks: Int = Int.max_value()) -> Score {
   // No snake is left out, and the sun's time has no say in the wakings.
@@ -131,38 +152,31 @@ pub fn compose(snakes: Den, sun: Seconds? = none, max_ticks: Int = Int.max_value
   // four whole rounds.
   claim if succeeds and sun is none {
     every voice in result.voices { warming.has_basked(voice.notes, voice.snake.tune) }
-      and every voice in result.voices { ready_at(voice.snake, voice.waking, 4) <= result.close }
-      and any voice in result.voices { ready_at(voice.snake, voice.waking, 4) == result.close }
+      and every voice in result.voices {
+        ready_at(voice.snake, voice.waking, basks: 4) <= result.close
+      }
+      and any voice in result.voices {
+        ready_at(voice.snake, voice.waking, basks: 4) == result.close
+      }
   }
 
-  // With one, it falls on a slow beat within 1.28 seconds of that time, and the later of two.
-  claim if succeeds and sun is some(time) {
-    result.close % 16 == 0 and -1280 < 160 * result.close - 1000 * time <= 1280
-  }
+  // With one, it falls on the slow beat that's nearest to that time.
+  claim if succeeds and sun is some(time) { is_nearest_slow_beat(result.close, time) }
 
   claim if succeeds { result.end() <= max_ticks }
 
   // With no time given, a den is refused only if one of its snakes couldn't finish in time.
   claim if fails and sun is none {
     fails TooLong and any i in 0..snakes.size {
-      ready_at(snakes[i], waking.wake(snakes)[i], 4) + chord_ticks > max_ticks
+      ready_at(snakes[i], waking.wake(snakes)[i], basks: 4) + chord_ticks > max_ticks
     }
   }
 
   // A time is refused only if its chord would end too late, or find a snake that isn't yet warm.
-  claim if fails and sun is some(time) {
-    nearest_slow_beat(time) + chord_ticks > max_ticks or any i in 0..snakes.size {
-      nearest_slow_beat(time) < waking.wake(snakes)[i].tick + warming.way_to_sun(snakes[i].tune, 0)
-    }
-  }
+  claim if fails and sun is some(time) { not is_fit_for_sun(time, snakes, max_ticks) }
 
   // The earliest time that's told has neither fault, so it isn't refused in its turn.
-  claim if fails TooEarly(told) {
-    nearest_slow_beat(told.earliest) + chord_ticks <= max_ticks and every i in 0..snakes.size {
-      nearest_slow_beat(told.earliest)
-        >= waking.wake(snakes)[i].tick + warming.way_to_sun(snakes[i].tune, 0)
-    }
-  }
+  claim if fails TooEarly(told) { is_fit_for_sun(told.earliest, snakes, max_ticks) }
 
   wakings = waking.wake(snakes)
   close = closing_tick(snakes, wakings, sun, max_ticks)
@@ -171,6 +185,7 @@ pub fn compose(snakes: Den, sun: Seconds? = none, max_ticks: Int = Int.max_value
   for i, snake in snakes {
     chord_pitch = warming.landing(snake.head(), chord[i % chord.size])
     notes = warming.sing(snake.tune, wakings[i].tick, close, chord_pitch)
+    proof warming.warms_in_time(notes, snake.tune, wakings[i].tick, close)
     proof warming.basks_in_time(notes, snake.tune, wakings[i].tick, close)
     voices.push(Voice { snake, waking: wakings[i], notes })
   }

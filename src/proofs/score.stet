@@ -3,7 +3,7 @@ part of score
 
 spec fn reaches_sun(voice: Voice, close: Int) -> Bool {
   warming.is_song(voice.notes, voice.snake.tune, voice.waking.tick, close)
-    and voice.waking.tick + warming.way_to_sun(voice.snake.tune, 0) <= close
+    and voice.waking.tick + warming.way_to_sun(voice.snake.tune, basks: 0) <= close
 }
 
 // The first call is a note of the singer's, and no earlier note before the chord is a call.

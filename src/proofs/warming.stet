@@ -37,17 +37,27 @@ proof fn tone_begins(notes: [Note], tune: Tune, wakes: Int, close: Int, round: I
   }
 }
 
-pub proof fn basks_in_time(notes: [Note], tune: Tune, wakes: Int, close: Int) {
-  require is_song(notes, tune, wakes, close), wakes + way_to_sun(tune, 0) <= close
+// Rounds count from 0, so the eight colder ones are over at the end of round 7.
+pub proof fn warms_in_time(notes: [Note], tune: Tune, wakes: Int, close: Int) {
+  require is_song(notes, tune, wakes, close), wakes + way_to_sun(tune, basks: 0) <= close
   claim has_warmed(notes, tune)
-  claim if wakes + way_to_sun(tune, 4) <= close { has_basked(notes, tune) }
 
-  tone_begins(notes, tune, wakes, close, 7, tune.size)
-  if wakes + way_to_sun(tune, 4) <= close { tone_begins(notes, tune, wakes, close, 11, tune.size) }
+  tone_begins(notes, tune, wakes, close, round: 7, tone: tune.size)
+}
+
+// Given the time, a snake basks from the end of round 7 to the end of round 11.
+pub proof fn basks_in_time(notes: [Note], tune: Tune, wakes: Int, close: Int) {
+  require is_song(notes, tune, wakes, close)
+  claim if wakes + way_to_sun(tune, basks: 4) <= close { has_basked(notes, tune) }
+
+  if wakes + way_to_sun(tune, basks: 4) <= close {
+    warms_in_time(notes, tune, wakes, close)
+    tone_begins(notes, tune, wakes, close, round: 11, tone: tune.size)
+  }
 }
 
 pub proof fn first_round_is_slow(notes: [Note], tune: Tune, wakes: Int, close: Int, tone: Int) {
-  require is_song(notes, tune, wakes, close), wakes + way_to_sun(tune, 0) <= close
+  require is_song(notes, tune, wakes, close), wakes + way_to_sun(tune, basks: 0) <= close
   require 0 <= tone < tune.size
   claim tone < notes.size - 1 and notes[tone].start == wakes + slow_beat * beats_in(tune[..tone])
 
