@@ -19,7 +19,10 @@ fn Bed.bottom(self) -> F64 { @top + row_height * F64(@rows) + 5.0 }
 // How far a bed may jut out beyond the one above. A taller cliff has more beds, and heads nearer to
 // its foot, so it's steeper, or it would reach the head of a snake that wakes late.
 fn most_jut(ground: F64) -> F64 {
+  // The usual cloth had this jut before cloths could grow, and keeps it so that its samplers don't
+  // change. A taller one starts from half as much, since 60 there lets the rock reach some heads.
   if ground == usual_ground { return 60.0 }
+
   30.0 * (usual_ground - highest_summit) / (ground - highest_summit)
 }
 

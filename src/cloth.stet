@@ -63,15 +63,17 @@ fn tenths(length: F64) -> Int {
 }
 
 // A browser fits an SVG to its window unless it has a size in pixels, and a long cloth would then
-// be too small to read. So it gets one pixel for two units, and scrolls.
-fn Cloth.pixels(self) -> (Int?, Int?) {
+// be too small to read. So it gets one pixel for two units, and scrolls. Any other has none.
+fn Cloth.pixels_if_long(self) -> (Int?, Int?) {
   (width, height) = (tenths(@width), tenths(@height))
   if width > 3 * height { (width.ceil_div(20), height.ceil_div(20)) } else { (none, none) }
 }
 
 pub fn Cloth.svg(self, title: Str) -> Text {
   (width, height) = (number(@width), number(@height))
-  (pixels_wide, pixels_high) = @pixels()
+
+  // Html leaves out an attribute whose value is none, so most cloths get no width or height here.
+  (pixels_wide, pixels_high) = @pixels_if_long()
   page: Html = """
     <svg xmlns="http://www.w3.org/2000/svg" viewBox="0 0 {width} {height}" width="{pixels_wide}" height="{pixels_high}">
     <title>{title}</title>

@@ -108,6 +108,10 @@ fn coupled_pitches(pitch: Pitch) -> List<Pitch> {
   pitches
 }
 
+// The coupled octaves are in step, so they add up. Every piece has the same peak, and a louder
+// chord would push all that comes before it down. This was chosen by measurement to keep the swell.
+const coupled_loudness = 0.24
+
 // Returns one tick of sound. The snakes stand from left to right in the order of their lines.
 pub fn Organ.play(self, score: Score, tick: Int) -> List<Frame> {
   var frames = List.filled(frames_per_tick, Frame {})
@@ -122,7 +126,7 @@ pub fn Organ.play(self, score: Score, tick: Int) -> List<Frame> {
     for at, edit frame in frames {
       now = first_frame + at
       sound = loudness(note.pitch) * @pipes[note.pitch].sample(now)
-        + 0.24 * coupled.sum(pitch => @pipes[pitch].sample(now))
+        + coupled_loudness * coupled.sum(pitch => @pipes[pitch].sample(now))
       level = sound * envelope(note, now, speech) * swell(score, now)
       frame.left += level * left
       frame.right += level * right
