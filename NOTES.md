@@ -19,7 +19,8 @@ None.
    together.
 7. Nothing that I type as part of a snake is silently dropped. It's played, or it's a mistake. A
    mistake in my den is pointed out by line and column, and nothing is written.
-8. A file of mine that isn't empty, a WAV or an SVG is never replaced, and nor is my den.
+8. A file of mine that isn't empty, a WAV or an SVG is never replaced, and nor is my den. README.md
+   lists the known gaps under "Limits".
 9. A run that's refused for a missing folder, a folder's name or a lack of permission changes no
    file. That leaves out a refusal that only shows at the last moment, such as a sticky folder's, or
    that of a sampler that becomes unsavable during the run.
@@ -52,11 +53,13 @@ None.
 - The music ends louder than it began, both just before the chord and in it. An opening that
   wouldn't be 2 dB softer, such as a unison, is softened until it is. "Just before" is the last 2.56
   seconds' worth of sound, leaving out the times when every snake rests.
-- The music may dip on the way, and snakes that bask in unison can be louder than their chord.
-- Every piece has the same peak level, so the larger the crowd, the softer its first groan.
+- The music may dip on the way, and snakes that bask in unison can be louder than their chord. Only
+  the first slow beat counts as the opening, so a unison that enters just after it may be as loud as
+  the last beats before the chord.
+- Every piece has the same peak level, so the larger the crowd, the softer its first groan. There's
+  no least level, and one snake over 300 sleepers opens at 65 dB below full scale.
 - The cave's echo may ring through a rest. The echo, or the overtone of a snake that isn't whole
   octaves below, may thin a note's fundamental in passing.
-- In the ear that's further from a snake, the echo may set it against snakes on the other side.
 
 ### The sampler
 - A longer piece has a wider cloth, with no less detail. Whether it scrolls, and its size in pixels,
